@@ -1,0 +1,100 @@
+// Integers modulo any odd 64-bit number above 1.
+//
+//     modulus = Modulus.new(101)
+//     product = modulus.residue(20).times(modulus.residue(30))  // product.value() is 95
+//
+// A number x is held in Montgomery form, as x * 2^64 % modulus. Multiplying two of those takes
+// three machine multiplications and no division. Timing depends on the values, so this isn't for
+// secrets.
+
+pub module
+
+// A modulus, with the two constants that let its arithmetic do without division.
+pub type Modulus {
+  pub readonly value: u64,
+  word_inverse: u64,   // The inverse of value, modulo 2^64.
+  radix_squared: u64,  // 2^128 % value
+} where value >= 3 and value *% word_inverse == 1 and radix_squared < value
+  claim @radix_squared == (1 << 128) % @value
+
+// An integer modulo some Modulus. Two are equal if they have the same modulus and the same value.
+pub type Residue { form: u64, pub readonly modulus: Modulus } where form < modulus.value
+
+pub Modulus is Equal
+pub Residue is Equal
+
+pub data InvalidModulus { value: u64 }
+
+InvalidModulus is Shown {
+  fn text(self) -> Text { "a modulus has to be odd and above 1, and {@value} isn't" }
+}
+
+Residue is Shown {
+  fn text(self) -> Text { "{@value()} (mod {@modulus.value})" }
+}
+
+// Sets up a modulus. This divides, so do it once and keep the result.
+pub fn Modulus.new(value: u64) -> Modulus fails InvalidModulus {
+  claim succeeds == (value > 1 and value % 2 == 1)
+  claim if succeeds { result.value == value }
+
+  if value < 3 or value % 2 == 0 { fail InvalidModulus { value } }
+
+  // The first guess is right in its low 5 bits, and each Newton step doubles that.
+  var word_inverse = (value *% 3) ^ 2
+  for _ in 0..4 { word_inverse = word_inverse *% (2 -% value *% word_inverse) }
+
+  (_, radix) = u64(1).div_wide(0, value)
+  (_, radix_squared) = radix.div_wide(0, value)
+  Modulus { value, word_inverse, radix_squared }
+}
+
+// Returns n modulo this modulus. It may be any size.
+pub inline fn Modulus.residue(self, n: u64) -> Residue {
+  tested claim result.value() == n % @value
+
+  Residue { form: @reduced_product(@radix_squared, n), modulus: self }
+}
+
+// Returns the ordinary number that this stands for, from 0 up to one less than the modulus.
+pub inline fn Residue.value(self) -> u64 { @modulus.reduced_product(@form, 1) }
+
+pub inline fn Residue.plus(self, other: Residue) -> Residue {
+  require @modulus.value == other.modulus.value
+  tested claim result.value() == (@value() + other.value()) % @modulus.value
+
+  // The plain sum could overflow when the modulus is above 2^63.
+  room = @modulus.value - other.form
+  @with_form(if @form < room { @form + other.form } else { @form - room })
+}
+
+pub inline fn Residue.minus(self, other: Residue) -> Residue {
+  require @modulus.value == other.modulus.value
+  tested claim (result.value() + other.value()) % @modulus.value == @value()
+
+  @with_form(@modulus.difference(@form, other.form))
+}
+
+pub inline fn Residue.times(self, other: Residue) -> Residue {
+  require @modulus.value == other.modulus.value
+  tested claim result.value() == @value() * other.value() % @modulus.value
+
+  @with_form(@modulus.reduced_product(@form, other.form))
+}
+
+inline fn Residue.with_form(self, form: u64) -> Residue { Residue { form, modulus: @modulus } }
+
+// Montgomery's reduction, which gives a * b / 2^64 modulo this modulus. It needs a to be below the
+// modulus, but b may be any size.
+//
+// It subtracts the multiple of the modulus that has the same low word as the product. The textbook
+// adds a multiple instead, which needs a 129th bit when the modulus is above 2^63.
+inline fn Modulus.reduced_product(self, a: u64, b: u64) -> u64 {
+  multiple = a *% b *% @word_inverse
+  @difference(a.mul_high(b), multiple.mul_high(@value))
+}
+
+// Returns a - b modulo this modulus, for numbers below it. Adding the modulus undoes the wrap.
+inline fn Modulus.difference(self, a: u64, b: u64) -> u64 {
+  if a < b { a -% b +% @value } else { a -% b }
+}

@@ -1,0 +1,18 @@
+// Slow and obvious versions for the tests to compare with. They call nothing in the package.
+import big { Nat }
+
+pub const top: u64 = 0xffff_ffff_ffff_ffff
+pub const largest_prime: u64 = top - 58
+
+fn remainder(n: Nat, modulus: u64) -> u64 {
+  division = n.div_rem(Nat.from_u64(modulus)) else panic("the modulus is 0")
+  division.remainder.to_u64() else panic("a remainder is below its divisor")
+}
+
+pub fn sum(a: u64, b: u64, modulus: u64) -> u64 { u64((i128(a) + b) % modulus) }
+
+pub fn difference(a: u64, b: u64, modulus: u64) -> u64 { u64((i128(a) - b).floor_mod(modulus)) }
+
+pub fn product(a: u64, b: u64, modulus: u64) -> u64 {
+  remainder(Nat.from_u64(a).mul(Nat.from_u64(b)), modulus)
+}
