@@ -29,6 +29,15 @@ InvalidModulus is Shown {
   fn text(self) -> Text { "a modulus has to be odd and above 1, and {@value} isn't" }
 }
 
+// Has the greatest common divisor of the number and the modulus, which is above 1.
+pub data NoInverse { common_factor: u64 }
+
+NoInverse is Shown {
+  fn text(self) -> Text {
+    "there's no inverse, since {@common_factor} divides both the number and the modulus"
+  }
+}
+
 Residue is Shown {
   fn text(self) -> Text { "{@value()} (mod {@modulus.value})" }
 }
@@ -80,6 +89,65 @@ pub inline fn Residue.times(self, other: Residue) -> Residue {
   tested claim result.value() == @value() * other.value() % @modulus.value
 
   @with_form(@modulus.reduced_product(@form, other.form))
+}
+
+// Returns this to a power. Anything to the power 0 is 1, even 0.
+pub fn Residue.pow(self, exponent: u64) -> Residue {
+  claim result.modulus == @modulus
+
+  // Going up from the lowest bit lets the squares run ahead of the products. A clear bit multiplies
+  // by 1, which costs less than a mispredicted branch.
+  one = @modulus.residue(1).form
+  var power = one, square = @form, bits = exponent
+  while bits != 0 {
+    power = @modulus.reduced_product(power, if (bits & 1) == 1 { square } else { one })
+    square = @modulus.reduced_product(square, square)
+    bits >>= 1
+  }
+
+  @with_form(power)
+}
+
+// Returns the residue whose product with this one is 1. The modulus needn't be prime, but there's
+// no inverse if the two have a common factor.
+pub fn Residue.inverse(self) -> Residue fails NoInverse {
+  tested claim succeeds == (@value().gcd(@modulus.value) == 1)
+  tested claim if succeeds { result.value() * @value() % @modulus.value == 1 }
+
+  if @form == 0 { fail NoInverse { common_factor: @modulus.value } }
+
+  // This is the binary extended GCD, with its halvings put off to the end, as in Kaliski's method.
+  // With x for this residue's value and n for the modulus, each pass keeps these true:
+  //
+  //     x * s == v * 2^halvings and x * r == -u * 2^halvings, modulo n (or both negated)
+  //     u * s + v * r == n, so s and r can't overflow
+  var u = @modulus.value, v = @value(), r: u64 = 0, s: u64 = 1
+  var halvings = 0, is_negated = false
+  loop {
+    zeros = v.trailing_zeros()
+    v >>= zeros
+    r <<= zeros
+    halvings += zeros
+    if u == v { break }
+
+    is_swapped = v < u
+    is_negated = is_negated != is_swapped
+    (u, v) = (min(u, v), max(u, v) - min(u, v))
+    (r, s) = (if is_swapped { s } else { r }, r + s)
+  }
+
+  if u != 1 { fail NoInverse { common_factor: u } }
+  @modulus.residue(if is_negated { r } else { s }).halved(halvings)
+}
+
+// Divides by 2^count. A reduction divides by 2^64, so multiplying first makes it divide by less.
+fn Residue.halved(self, count: Int) -> Residue {
+  var form = @form
+  for done in 0..count by 64 {
+    form = @modulus.reduced_product(form, u64(1) << (64 - min(count - done, 64)))
+  }
+
+  @with_form(form)
 }
 
 inline fn Residue.with_form(self, form: u64) -> Residue { Residue { form, modulus: @modulus } }

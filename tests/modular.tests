@@ -1,5 +1,5 @@
 import random
-import ../modular { InvalidModulus, Modulus }
+import ../modular { InvalidModulus, Modulus, NoInverse }
 import ./plain { largest_prime, top }
 
 // The ends of the range, and each side of the places where a sum or a product gains a word.
@@ -69,4 +69,62 @@ test "arithmetic agrees with the plain version on random words" (seed: u64) {
   for _ in 0..50 {
     expect_plain_arithmetic(rng.next(), rng.next(), random_modulus(edit rng))
   }
+}
+
+fn expect_plain_power(base: u64, exponent: u64, n: u64) {
+  expect Modulus.new(n).residue(base).pow(exponent).value() == plain.power(base, exponent, n)
+}
+
+test "anything to the power 0 is 1" {
+  expect Modulus.new(each(edge_moduli)).residue(each(0, 1, top)).pow(0).value() == 1
+}
+
+test "powers agree with the plain version at the edges" {
+  n = each(edge_moduli)
+  for base in edge_numbers(n) {
+    for exponent in [0, 1, 2, 1 << 63, n - 1, top] { expect_plain_power(base, exponent, n) }
+  }
+}
+
+test "powers agree with the plain version on random words" (seed: u64) {
+  var rng = random.new(seed)
+  expect_plain_power(rng.next(), rng.next() >> rng.below(64), random_modulus(edit rng))
+}
+
+fn expect_inverse_or_refusal(a: u64, n: u64) {
+  x = Modulus.new(n).residue(a)
+  common_factor = plain.gcd(a, n)
+  if common_factor == 1 {
+    expect plain.product(a, x.inverse().value(), n) == 1
+  } else {
+    expect x.inverse() fails NoInverse { common_factor }
+  }
+}
+
+test "every small number has an inverse or is refused" {
+  for n in u64(3)..106 by 2 {
+    for a in 0..n { expect_inverse_or_refusal(a, n) }
+  }
+}
+
+// Powers of two and their neighbors give the longest runs of halvings, and the most of them.
+test "inverses are right at the edges" {
+  n = each(edge_moduli)
+  for a in edge_numbers(n) { expect_inverse_or_refusal(a, n) }
+  for bit in 0..64 {
+    power = u64(1) << bit
+    for a in [power - 1, power, power + 1, n - power % n] { expect_inverse_or_refusal(a, n) }
+  }
+}
+
+test "inverses are right on random words" (seed: u64) {
+  var rng = random.new(seed)
+  for _ in 0..20 {
+    expect_inverse_or_refusal(rng.next(), random_modulus(edit rng))
+  }
+}
+
+test "a refusal names a large common factor" {
+  (p, q) = (u64(4_294_967_291), u64(4_294_967_279))
+  expect Modulus.new(p * q).residue(p * 7).inverse() fails NoInverse { common_factor: p }
 }

@@ -16,3 +16,14 @@ pub fn difference(a: u64, b: u64, modulus: u64) -> u64 { u64((i128(a) - b).floor
 pub fn product(a: u64, b: u64, modulus: u64) -> u64 {
   remainder(Nat.from_u64(a).mul(Nat.from_u64(b)), modulus)
 }
+
+pub fn power(base: u64, exponent: u64, modulus: u64) -> u64 {
+  if exponent == 0 { return 1 % modulus }
+  half = power(base, exponent / 2, modulus)
+  square = product(half, half, modulus)
+  if exponent % 2 == 1 { product(square, base, modulus) } else { square }
+}
+
+pub fn gcd(a: u64, b: u64) -> u64 {
+  if b == 0 { a } else { gcd(b, a % b) }
+}
