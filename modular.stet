@@ -9,6 +9,8 @@
 
 pub module
 
+import arrays
+
 // A modulus, with the two constants that let its arithmetic do without division.
 pub type Modulus {
   pub readonly value: u64,
@@ -106,6 +108,23 @@ pub fn Residue.pow(self, exponent: u64) -> Residue {
   }
 
   @with_form(power)
+}
+
+// Raises several numbers to one power. They go side by side, so the processor needn't wait for one
+// product before it starts the next, and each costs much less than a call of pow.
+internal fn Modulus.powers<count>(self, bases: [u64; count], exponent: u64) -> [Residue; count] {
+  require exponent > 0
+
+  forms = arrays.map(bases, base => @residue(base).form)
+  var powers = copy forms
+  for bit in reverse 0..exponent.bit_width() - 1 {
+    for edit power in powers { power = @reduced_product(power, power) }
+    if ((exponent >> bit) & 1) == 1 {
+      for i in 0..count { powers[i] = @reduced_product(powers[i], forms[i]) }
+    }
+  }
+
+  arrays.map(powers, form => Residue { form, modulus: self })
 }
 
 // Returns the residue whose product with this one is 1. The modulus needn't be prime, but there's

@@ -27,3 +27,24 @@ pub fn power(base: u64, exponent: u64, modulus: u64) -> u64 {
 pub fn gcd(a: u64, b: u64) -> u64 {
   if b == 0 { a } else { gcd(b, a % b) }
 }
+
+pub fn is_prime(n: u64) -> Bool {
+  var divisor: u64 = 2
+  while divisor * divisor <= n {
+    if n % divisor == 0 { return false }
+    divisor += 1
+  }
+
+  n >= 2
+}
+
+// Whether an odd number above 1 is a strong probable prime to a base, straight from the definition.
+pub fn is_strong_probable_prime(n: u64, base: u64) -> Bool {
+  var exponent = n - 1
+  while exponent % 2 == 0 {
+    exponent /= 2
+    if power(base, exponent, n) == n - 1 { return true }
+  }
+
+  power(base, exponent, n) == 1
+}

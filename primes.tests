@@ -1,0 +1,76 @@
+import random
+import ./tests/plain { top }
+
+test "the bases are the first twelve primes" {
+  var expected = List<u64>()
+  for n in u64(3)..=37 {
+    if plain.is_prime(n) { expected.push(n) }
+  }
+
+  expect odd_bases.list() == expected
+}
+
+test "is_prime agrees with trial division on every small number" {
+  for n in u64(0)..20_000 { expect is_prime(n) == plain.is_prime(n) }
+}
+
+test "is_prime agrees with trial division on 32-bit numbers" (seed: u64) {
+  var rng = random.new(seed)
+  start = rng.next() >> 32
+  for n in start..start + 20 { expect is_prime(n) == plain.is_prime(n) }
+}
+
+// These are the least composites that pass for the first so many primes (OEIS A014233).
+test "composites that fool the first few bases are caught" {
+  (n, fooled): (u64, Int) = each(
+    (2047, 1),
+    (1_373_653, 2),
+    (25_326_001, 3),
+    (3_215_031_751, 4),
+    (2_152_302_898_747, 5),
+    (3_474_749_660_383, 6),
+    (341_550_071_728_321, 8),
+    (3_825_123_056_546_413_051, 11),
+  )
+
+  expect not is_prime(n)
+  expect plain.is_strong_probable_prime(n, 2)
+  expect odd_bases[..fooled - 1].all(base => plain.is_strong_probable_prime(n, base))
+}
+
+// 1093 and 3511 are the primes whose squares pass for base 2.
+test "Carmichael numbers and products of two close primes are caught" {
+  expect not is_prime(each(561, 252_601, 1_152_271, 9_585_921_133_193_329))
+  expect not is_prime(41 * 41) and not is_prime(1093 * 1093) and not is_prime(3511 * 3511)
+  expect not is_prime(4_294_967_291 * 4_294_967_291)
+  expect not is_prime(4_294_967_291 * 4_294_967_279)
+}
+
+test "the primes just below 2^64 are the published ten" {
+  var distances = List<u64>()
+  for distance in u64(1)..=363 {
+    if is_prime(top - distance + 1) { distances.push(distance) }
+  }
+
+  expect distances == [59, 83, 95, 179, 189, 257, 279, 323, 353, 363]
+}
+
+// These have 1, 16, 32 and 57 factors of two in n - 1, and so that many squarings.
+test "primes next to multiples of large powers of two are found" {
+  expect is_prime(each((1 << 61) - 1, 65_537, 0xffff_ffff_0000_0001, 29 * (1 << 57) + 1))
+}
+
+test "each round of Miller-Rabin follows the definition" {
+  for n in u64(3)..130 by 2 {
+    for base in 1..n {
+      expect passes_miller_rabin(Modulus.new(n), [base]) == plain.is_strong_probable_prime(n, base)
+    }
+  }
+}
+
+test "one witness is enough, wherever it is among the bases" {
+  var bases = [u64(2); 11]
+  expect passes_miller_rabin(Modulus.new(2047), bases)
+  bases[each(0..11)] = 3
+  expect not passes_miller_rabin(Modulus.new(2047), bases)
+}
