@@ -1,4 +1,4 @@
-// Primality for 64-bit numbers.
+// Primality, nearby primes, factors and primitive roots, for 64-bit numbers.
 
 pub module
 
@@ -40,4 +40,96 @@ fn passes_miller_rabin<count>(modulus: Modulus, bases: [u64; count]) -> Bool {
   }
 
   true
+}
+
+// Returns the prime below 2^64 that's closest to n, or the smaller of two that are equally close.
+pub fn nearest_prime(n: u64) -> u64 {
+  claim is_prime(result)
+  claim every other: u64 {
+    if is_prime(other) { is_as_near(n, result, other) }
+  }
+
+  if n <= 2 { return 2 }
+
+  // The search can't go below 0, since it would stop at 2.
+  var distance: u64 = 0
+  loop {
+    invariant distance <= n - 2
+    invariant every other: u64 {
+      if n - distance < other < n + distance { not is_prime(other) }
+    }
+
+    decreases n - distance
+
+    if is_prime(n - distance) { return n - distance }
+    if n.checked_add(distance) is some(above) and is_prime(above) { return above }
+    distance += 1
+  }
+}
+
+// Whether a is at least as close to the target as b is. In a tie, a mustn't be the larger.
+pub spec fn is_as_near(target: Int, a: Int, b: Int) -> Bool {
+  a_distance = max(a - target, target - a)
+  b_distance = max(b - target, target - b)
+  a_distance < b_distance or (a_distance == b_distance and a <= b)
+}
+
+// Returns the primes whose product is n, smallest first, and each as often as it divides n.
+//
+// This is trial division, which stops as soon as what's left is prime. So its time depends on the
+// second largest factor, and the product of two 32-bit primes takes seconds.
+pub fn prime_factors(n: u64) -> List<u64> {
+  require n > 0
+
+  var factors = List<u64>(), rest = n, divisor: u64 = 2
+  while rest > 1 {
+    divisor = if is_prime(rest) { rest } else { least_factor(rest, divisor) }
+    factors.push(divisor)
+    rest /= divisor
+  }
+
+  factors
+}
+
+// Returns the least prime factor of a composite, which is known to have none below `from`.
+fn least_factor(composite: u64, from: u64) -> u64 {
+  if composite % 2 == 0 { return 2 }
+  if composite % 3 == 0 { return 3 }
+
+  // Every other prime is next to a multiple of 6.
+  for multiple in max(from.round_down(6), 6)..=composite.isqrt() + 1 by 6 {
+    if composite % (multiple - 1) == 0 { return multiple - 1 }
+    if composite % (multiple + 1) == 0 { return multiple + 1 }
+  }
+
+  panic("a composite has a factor that's no larger than its square root")
+}
+
+pub data NotPrime { value: u64 }
+
+NotPrime is Shown {
+  fn text(self) -> Text { "{@value} isn't prime" }
+}
+
+// Returns the least number whose powers include every nonzero residue modulo the prime. This has to
+// factor prime - 1, which can take seconds when the prime is near 2^64.
+pub fn primitive_root(prime: u64) -> u64 fails NotPrime {
+  claim succeeds == is_prime(prime)
+  claim if succeeds { 0 < result < prime }
+
+  if not is_prime(prime) { fail NotPrime { value: prime } }
+  if prime == 2 { return 1 }
+
+  modulus = Modulus.new(prime) catch _ { panic("a prime above 2 is odd") }
+  one = modulus.residue(1)
+  var factors = prime_factors(prime - 1)
+  factors.dedup()
+
+  // If a number's powers repeat early, their period divides (prime - 1) / factor for some factor.
+  for candidate in 2..prime {
+    base = modulus.residue(candidate)
+    if factors.all(factor => base.pow((prime - 1) / factor) != one) { return candidate }
+  }
+
+  panic("every prime has a primitive root")
 }

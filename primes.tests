@@ -1,5 +1,5 @@
 import random
-import ./tests/plain { top }
+import ./tests/plain { largest_prime, top }
 
 test "the bases are the first twelve primes" {
   var expected = List<u64>()
@@ -73,4 +73,67 @@ test "one witness is enough, wherever it is among the bases" {
   expect passes_miller_rabin(Modulus.new(2047), bases)
   bases[each(0..11)] = 3
   expect not passes_miller_rabin(Modulus.new(2047), bases)
+}
+
+test nearest_prime {
+  0                     => 2
+  2                     => 2
+  3                     => 3
+  4                     => 3
+  9                     => 7
+  10                    => 11
+  120                   => 113
+  121                   => 127
+  0x8000_0000_0000_0000 => 0x7fff_ffff_ffff_ffe7
+  top                   => largest_prime
+}
+
+test prime_factors {
+  1                        => []
+  2                        => [2]
+  360                      => [2, 2, 2, 3, 3, 5]
+  65_519 * 65_519          => [65_519, 65_519]
+  65_521 * 65_521 * 65_521 => [65_521, 65_521, 65_521]
+  largest_prime - 1        => [2, 2, 11, 137, 547, 5_594_472_617_641]
+  largest_prime            => [largest_prime]
+  top                      => [3, 5, 17, 257, 641, 65_537, 6_700_417]
+}
+
+fn expect_prime_factors(n: u64) {
+  factors = prime_factors(n)
+  var product: u64 = 1
+  for factor in factors { product *= factor }
+  expect product == n and factors.is_sorted() and factors.all(plain.is_prime)
+}
+
+test "every small number is the product of its prime factors" {
+  for n in u64(1)..3000 { expect_prime_factors(n) }
+}
+
+test "a product of four 16-bit numbers is the product of its prime factors" (parts: [u16; 4]) {
+  var n: u64 = 1
+  for part in parts { n *= max(u64(part), 1) }
+  expect_prime_factors(n)
+}
+
+test "each small prime gets its least primitive root, and other numbers are refused" {
+  for n in u64(0)..1000 {
+    if not plain.is_prime(n) {
+      expect primitive_root(n) fails NotPrime { value: n }
+      continue
+    }
+
+    root = primitive_root(n)
+    expect plain.order(root, n) == n - 1
+    for smaller in 1..root { expect plain.order(smaller, n) < n - 1 }
+  }
+}
+
+test primitive_root {
+  110_881               => 69
+  998_244_353           => 3
+  0x7fff_ffff           => 7
+  0x1fff_ffff_ffff_ffff => 37
+  0xffff_ffff_0000_0001 => 7
+  largest_prime         => 2
 }

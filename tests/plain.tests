@@ -48,3 +48,14 @@ pub fn is_strong_probable_prime(n: u64, base: u64) -> Bool {
 
   power(base, exponent, n) == 1
 }
+
+// Counts the powers of base, one at a time, until one of them is 1. The modulus is a small prime.
+pub fn order(base: u64, prime: u64) -> u64 {
+  var count: u64 = 1, power = base
+  while power != 1 {
+    power = power * base % prime
+    count += 1
+  }
+
+  count
+}
