@@ -2,6 +2,7 @@
 // the work can't be optimized away and a script can check it.
 import ../modular { Modulus }
 import ../primes
+import ../soundpanel { Panel }
 
 const top: u64 = 0xffff_ffff_ffff_ffff
 const largest_prime: u64 = top - 58
@@ -46,4 +47,11 @@ fn main() {
 
   // A prime is the slowest case, since it has to pass for every base.
   timed("100,000 tests of 64-bit primes", () => u64(found[..100_000].count(primes.is_prime)))
+
+  timed("wells in a panel near 10,000,000", () => u64(Panel.near(10_000_000).depths().size))
+
+  // This is the slowest case for trial division.
+  timed("the least factor of a product of two 32-bit primes", () => {
+    primes.prime_factors(4_294_967_291 * 4_294_967_279)[0]
+  })
 }
