@@ -71,3 +71,42 @@ pub fn Panel.depths(self) -> List<u64> {
 
   depths
 }
+
+// Returns how deep to cut each well, so that the deepest is `deepest` and the rest are in
+// proportion. The unit is yours, such as millimeters or 32nds of an inch. Each depth is rounded to
+// the nearest unit, with halves going up, so a coarse unit can make wells equal or 0.
+pub fn Panel.cut_depths(self, deepest: u32) -> List<u32> {
+  claim result.size == @well_count()
+  claim every cut in result { cut <= deepest }
+  claim every well, depth in @depths() {
+    is_within_half(result[well], depth * deepest, @well_count())
+  }
+
+  @depths().map(depth => scaled(depth, @well_count(), deepest))
+}
+
+// Returns depth * deepest / wells, to the nearest whole number.
+fn scaled(depth: u64, wells: Size, deepest: u32) -> u32 {
+  require 0 < depth <= wells
+  claim result <= deepest
+  claim is_within_half(result, depth * deepest, wells)
+
+  u32((2 * i128(depth) * deepest + wells) / (2 * wells))
+}
+
+// Whether n is no more than a half away from numerator / denominator.
+pub spec fn is_within_half(n: Int, numerator: Int, denominator: Int) -> Bool {
+  -denominator <= 2 * (n * denominator - numerator) <= denominator
+}
+
+const speed_of_sound = 343_000.0  // In millimeters a second, in air at 20 °C.
+
+// Returns the frequency in hertz that the panel is tuned to when its deepest well is cut to this
+// many millimeters. That's about the lowest that it scatters well. A depth of `prime` before
+// scaling would be half a wavelength.
+pub fn Panel.design_frequency(self, deepest_mm: F64) -> F64 {
+  require deepest_mm > 0.0
+
+  half_wavelength = deepest_mm * F64(@prime) / F64(@well_count())
+  speed_of_sound / (2.0 * half_wavelength)
+}

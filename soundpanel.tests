@@ -45,3 +45,27 @@ test "every small panel has each nonzero residue once, as the powers of its root
 test "larger panels have each nonzero residue once" (extra_wells: u16) {
   expect_every_residue_once(Panel.near(200 + Int(extra_wells)))
 }
+
+test "cut depths are in proportion to the deepest" {
+  panel = Panel.near(6)
+  expect panel.cut_depths(60) == [30, 20, 60, 40, 50, 10]
+  expect panel.cut_depths(100) == [50, 33, 100, 67, 83, 17]
+  expect panel.cut_depths(3) == [2, 1, 3, 2, 3, 1]
+  expect panel.cut_depths(0) == [0, 0, 0, 0, 0, 0]
+}
+
+test "the deepest cut is exactly what was allowed" (extra_wells: u8, deepest: u32) {
+  expect Panel.near(1 + Int(extra_wells)).cut_depths(deepest).max() == deepest
+}
+
+test "scaling doesn't overflow for the largest panel and the deepest cut" {
+  wells = Size.max_items()
+  expect scaled(u64(wells), wells, 0xffff_ffff) == 0xffff_ffff
+  expect scaled(u64(wells / 2), wells, 0xffff_ffff) == 0x8000_0000
+}
+
+// At 1 kHz half a wavelength is 171.5 mm, and six sevenths of that is 147 mm.
+test "a panel twice as deep is tuned an octave lower" {
+  expect Panel.near(6).design_frequency(147.0) == 1000.0
+  expect Panel.near(6).design_frequency(294.0) == 500.0
+}
