@@ -1,0 +1,68 @@
+// Runs the package on as much work as SPEC.md speaks of, and checks each answer another way.
+import random
+import ../modular { Modulus }
+import ../primes
+import ../soundpanel { Panel }
+
+const top: u64 = 0xffff_ffff_ffff_ffff
+
+data WrongAnswer { about: Text }
+
+WrongAnswer is Shown {
+  fn text(self) -> Text { "wrong answer for {@about}" }
+}
+
+fn wide_product(a: u64, b: u64, modulus: u64) -> u64 { a.mul_high(b).div_wide(a *% b, modulus).1 }
+
+fn check_products(n: u64, count: Int) {
+  modulus = Modulus.new(n)
+  var rng = random.new(n)
+  for _ in 0..count {
+    (a, b) = (rng.next() % n, rng.next() % n)
+    if modulus.residue(a).times(modulus.residue(b)).value() != wide_product(a, b, n) {
+      fail WrongAnswer { about: "{a} * {b} modulo {n}" }
+    }
+  }
+}
+
+fn check_against_sieve(limit: Size) {
+  var is_crossed_out = List.filled(limit, false)
+  for n in 2..limit {
+    if primes.is_prime(u64(n)) == is_crossed_out[n] { fail WrongAnswer { about: "is_prime({n})" } }
+    if is_crossed_out[n] { continue }
+    var multiple = n * n
+    while multiple < limit {
+      is_crossed_out[multiple] = true
+      multiple += n
+    }
+  }
+}
+
+// The count and the sum were worked out separately, with GNU factor.
+fn check_largest_primes() {
+  var count = 0, sum_of_distances: u64 = 0
+  for distance in u64(0)..4_500_000 {
+    if primes.is_prime(top - distance) {
+      count += 1
+      sum_of_distances += distance
+    }
+  }
+
+  if count != 101_379 or sum_of_distances != 228_503_951_706 {
+    fail WrongAnswer { about: "the primes just below 2^64" }
+  }
+}
+
+fn check_panel(wells: Int) {
+  panel = Panel.near(wells)
+  if panel.depths().sorted() != List.filled_by(panel.well_count(), i => u64(i) + 1) {
+    fail WrongAnswer { about: "the panel near {wells} wells" }
+  }
+}
+
+fn main() {
+  for n in [top, top - 58, top / 2 + 2, 0xffff_fffb] { check_products(n, 10_000_000) }
+  check_against_sieve(10_000_000)
+  check_largest_primes()
+  check_panel(5_000_000)
+}
