@@ -1,4 +1,6 @@
 import random
+import sim
+import tasks
 import ../modular { InvalidModulus, Modulus, NoInverse }
 import ./plain { largest_prime, top }
 
@@ -127,4 +129,12 @@ test "inverses are right on random words" (seed: u64) {
 test "a refusal names a large common factor" {
   (p, q) = (u64(4_294_967_291), u64(4_294_967_279))
   expect Modulus.new(p * q).residue(p * 7).inverse() fails NoInverse { common_factor: p }
+}
+
+test "mixing two moduli panics, and doesn't give a wrong answer" {
+  sim.allow_panics(3)
+  (x, y) = (Modulus.new(7).residue(1), Modulus.new(11).residue(1))
+  expect tasks.isolated(() => x.plus(y)) fails tasks.StopReport { .. }
+  expect tasks.isolated(() => x.minus(y)) fails tasks.StopReport { .. }
+  expect tasks.isolated(() => x.times(y)) fails tasks.StopReport { .. }
 }
