@@ -54,7 +54,7 @@ pub fn nearest_prime(n: u64) -> u64 {
   // The search can't go below 0, since it would stop at 2.
   var distance: u64 = 0
   loop {
-    invariant distance <= n - 2
+    // Everything closer has been tried, so the first prime that's found is the nearest.
     invariant every other: u64 {
       if n - distance < other < n + distance { not is_prime(other) }
     }

@@ -47,7 +47,11 @@ pub fn Panel.near(wells: Int) -> Panel fails InvalidWellCount {
   Panel { prime, root }
 }
 
-pub fn Panel.well_count(self) -> Size { Size(@prime - 1) }
+pub fn Panel.well_count(self) -> Size {
+  claim result == @prime - 1
+
+  Size(@prime - 1)
+}
 
 // Returns the wells' depths before scaling: root, root^2, root^3 and so on, modulo the prime. Each
 // number from 1 to prime - 1 is there exactly once. The list takes 8 bytes for each well.
