@@ -9,8 +9,6 @@
 
 pub module
 
-import arrays
-
 // A modulus, with the two constants that let its arithmetic do without division.
 pub type Modulus {
   pub readonly value: u64,
@@ -122,7 +120,9 @@ pub fn Residue.pow(self, exponent: u64) -> Residue {
 internal fn Modulus.powers<count>(self, bases: [u64; count], exponent: u64) -> [Residue; count] {
   require exponent > 0
 
-  forms = arrays.map(bases, base => @residue(base).form)
+  var forms = [u64(0); count]
+  for i, base in bases { forms[i] = @residue(base).form }
+
   var powers = copy forms
   for bit in reverse 0..exponent.bit_width() - 1 {
     for edit power in powers { power = @reduced_product(power, power) }
@@ -131,7 +131,9 @@ internal fn Modulus.powers<count>(self, bases: [u64; count], exponent: u64) -> [
     }
   }
 
-  arrays.map(powers, form => Residue { form, modulus: self })
+  var residues = [@residue(0); count]
+  for i, form in powers { residues[i].form = form }
+  residues
 }
 
 // Returns the residue whose product with this one is 1. The modulus needn't be prime, but there's
