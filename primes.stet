@@ -3,6 +3,7 @@
 pub module
 
 import ./modular { Modulus }
+import ./trial_division { least_factor }
 
 // The first twelve primes are 2 and these. The least composite that passes Miller-Rabin for all
 // twelve is about 3 * 10^23 (Sorenson and Webster, 2017), which is far above 2^64. Eleven aren't
@@ -89,20 +90,6 @@ pub fn prime_factors(n: u64) -> List<u64> {
   }
 
   factors
-}
-
-// Returns the least prime factor of a composite, which is known to have none below `from`.
-fn least_factor(composite: u64, from: u64) -> u64 {
-  if composite % 2 == 0 { return 2 }
-  if composite % 3 == 0 { return 3 }
-
-  // Every other prime is next to a multiple of 6.
-  for multiple in max(from.round_down(6), 6)..=composite.isqrt() + 1 by 6 {
-    if composite % (multiple - 1) == 0 { return multiple - 1 }
-    if composite % (multiple + 1) == 0 { return multiple + 1 }
-  }
-
-  panic("a composite has a factor that's no larger than its square root")
 }
 
 pub data NotPrime { value: u64 }

@@ -38,6 +38,15 @@ pub fn is_prime(n: u64) -> Bool {
   n >= 2
 }
 
+// Returns the least prime factor of a number above 1.
+pub fn least_factor(n: u64) -> u64 {
+  for divisor in 2..=n.isqrt() {
+    if n % divisor == 0 { return divisor }
+  }
+
+  n
+}
+
 // Whether an odd number above 1 is a strong probable prime to a base, straight from the definition.
 pub fn is_strong_probable_prime(n: u64, base: u64) -> Bool {
   var exponent = n - 1

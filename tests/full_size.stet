@@ -53,6 +53,23 @@ fn check_largest_primes() {
   }
 }
 
+// The smaller prime has each width in turn, and the product is close to 2^64.
+fn check_factors() {
+  var rng = random.new(1)
+  for bits in 4..=31 {
+    for _ in 0..(if bits <= 26 { 200 } else { 4 }) {
+      p = primes.nearest_prime((rng.next() | (1 << 63)) >> (64 - bits))
+      q = primes.nearest_prime(top / p - 2000)
+      if primes.prime_factors(p * q) != [p, q] { fail WrongAnswer { about: "factors of {p * q}" } }
+    }
+  }
+
+  largest: u64 = 4_294_967_291
+  if primes.prime_factors(largest * largest) != [largest, largest] {
+    fail WrongAnswer { about: "factors of the largest square of a prime" }
+  }
+}
+
 fn check_panel(wells: Int) {
   panel = Panel.near(wells)
   if panel.depths().sorted() != List.filled_by(panel.well_count(), i => u64(i) + 1) {
@@ -64,5 +81,6 @@ fn main() {
   for n in [top, top - 58, top / 2 + 2, 0xffff_fffb] { check_products(n, 10_000_000) }
   check_against_sieve(10_000_000)
   check_largest_primes()
+  check_factors()
   check_panel(5_000_000)
 }

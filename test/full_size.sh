@@ -1,0 +1,11 @@
+#!/bin/sh
+# Runs tests/full_size.stet as an optimized build, since other tests run vector code a lane at a
+# time. It runs again without AVX-512, which most machines don't have.
+set -e
+folder=$(mktemp -d)
+trap 'rm -rf "$folder"' EXIT
+
+stet build tests/full_size.stet -o "$folder/widest"
+"$folder/widest"
+stet build tests/full_size.stet --no-avx512 -o "$folder/narrower"
+"$folder/narrower"

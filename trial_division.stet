@@ -1,0 +1,93 @@
+// Finds a composite's least factor, by trying divisors in order.
+//
+// Small divisors are tried one at a time. Larger ones are tried a turn of a wheel at a time, in
+// floating point, since processors have vectors for that and none for dividing integers.
+
+// A prime above 11 has no factor in common with this, which leaves 480 divisors to try in a turn.
+const wheel: u32 = 2 * 3 * 5 * 7 * 11
+const half_wheel = wheel / 2
+
+// A turn's middle is a multiple of the wheel, and its divisors are this far below and above it.
+const offsets: List<F64> = List
+  .filled_by(Int(half_wheel), i => u64(i))
+  .filter(offset => offset.gcd(wheel) == 1)
+  .map(offset => F64(offset))
+
+// From this turn on, divisors are above 2^15. So quotients are below 2^49, and three roundings to
+// 53 bits move one by less than a quarter.
+const first_middle: u64 = 15 * wheel
+
+// From here on, two terms of a series give a quotient to within 2^42 * (1155 / 2^22)^4, or 0.03.
+const first_series_middle: u64 = 1 << 22
+
+const lanes = 8
+
+// Returns the least prime factor of a composite, which is known to have none below `from`.
+internal simd fn least_factor(composite: u64, from: u64) -> u64 {
+  if composite % 2 == 0 { return 2 }
+  if composite % 3 == 0 { return 3 }
+  if first_factor(composite, from, first_middle - half_wheel) is some(factor) { return factor }
+
+  last_middle = composite.isqrt() + half_wheel
+  for middle in max(from.round_down(wheel), first_middle)..=last_middle by wheel {
+    if has_factor_near(composite, middle) {
+      return first_factor(composite, middle - half_wheel, middle + half_wheel)
+        else panic("this turn has a factor")
+    }
+  }
+
+  panic("a composite has a factor that's no larger than its square root")
+}
+
+// Tries the numbers from about `from` to `to` that are next to a multiple of 6, as every prime
+// above 3 is.
+fn first_factor(n: u64, from: u64, to: u64) -> u64? {
+  for multiple in max(from.round_down(6), 6)..=to by 6 {
+    if n % (multiple - 1) == 0 { return multiple - 1 }
+    if n % (multiple + 1) == 0 { return multiple + 1 }
+  }
+
+  none
+}
+
+// Whether one of the divisors in the turn with this middle divides n.
+inline fn has_factor_near(n: u64, middle: u64) -> Bool {
+  square = F64(middle) * F64(middle)
+  if middle < first_series_middle {
+    return has_factor_by(n, F64(middle), offset => F64(n) / (square - offset * offset))
+  }
+
+  first_term = F64(n) / square
+  slope = first_term / square
+  has_factor_by(n, F64(middle), offset => slope.mul_add(offset * offset, first_term))
+}
+
+// Tries the divisors in pairs, one on each side of the middle. `over_pair` gives roughly n over a
+// pair's product, and multiplying that by either divisor gives n over the other.
+inline fn has_factor_by(n: u64, middle: F64, over_pair: fn(F64) -> F64) -> Bool {
+  // A float has 53 bits, so it takes two to hold n exactly.
+  (high, low) = (F64(n & ~0x7ff), F64(n & 0x7ff))
+
+  var found = [u64(0); lanes]
+  for at in 0..offsets.size by lanes {
+    for k in 0..lanes {
+      offset = offsets[at + k]
+      (below, above, ratio) = (middle - offset, middle + offset, over_pair(offset))
+
+      // mul_add rounds only its answer, so each test is true just if quotient * divisor is n.
+      is_factor = (rounded_product(ratio, above).mul_add(below, -high) == low)
+        | (rounded_product(ratio, below).mul_add(above, -high) == low)
+      found[k] = if is_factor { 1 } else { found[k] }
+    }
+  }
+
+  var any: u64 = 0
+  for k in 0..lanes { any |= found[k] }
+  any != 0
+}
+
+// Returns the whole number that's nearest to a * b, which has to be from 0 to 2^52. Floats from
+// 2^52 up have no fractions, so adding that does the rounding.
+inline fn rounded_product(a: F64, b: F64) -> F64 {
+  a.mul_add(b, 4_503_599_627_370_496.0) - 4_503_599_627_370_496.0
+}
