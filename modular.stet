@@ -91,13 +91,6 @@ pub inline fn Residue.times(self, other: Residue) -> Residue {
   @with_form(@modulus.reduced_product(@form, other.form))
 }
 
-// Multiplies by an ordinary number and returns an ordinary one, which saves converting each way.
-internal inline fn Residue.value_times(self, n: u64) -> u64 {
-  tested claim result == @value() * n % @modulus.value
-
-  @modulus.reduced_product(@form, n)
-}
-
 // Returns this to a power. Anything to the power 0 is 1, even 0.
 pub fn Residue.pow(self, exponent: u64) -> Residue {
   claim result.modulus == @modulus

@@ -8,8 +8,8 @@
 
 pub module
 
-import ./modular { Modulus }
 import ./primes
+import ./whole_floats { product_modulo, rounded_product_u64 }
 
 // A panel has one well for each nonzero residue of its prime.
 pub type Panel { pub readonly prime: u64, pub readonly root: u64 }
@@ -55,38 +55,83 @@ pub fn Panel.well_count(self) -> Size {
 
 // Returns the wells' depths before scaling: root, root^2, root^3 and so on, modulo the prime. Each
 // number from 1 to prime - 1 is there exactly once. The list takes 8 bytes for each well.
-pub fn Panel.depths(self) -> List<u64> {
+pub simd fn Panel.depths(self) -> List<u64> {
   claim result.size == @prime - 1
 
-  // Montgomery form needs an odd modulus.
-  if @prime == 2 { return [1] }
+  @map_depths(u64(0), depth => rounded_product_u64(depth, 1.0))
+}
 
-  modulus = Modulus.new(@prime) catch _ { panic("a prime above 2 is odd") }
-  root = modulus.residue(@root)
-  var depths = List<u64>(), depth: u64 = 1
-  depths.reserve(@well_count())
-  for well in 1..=@well_count() {
-    depth = root.value_times(depth)
+// This many powers are worked out side by side, each from the one a whole row before it.
+const row_size = 32
 
-    // Powers that first come back to 1 at the last well can't have repeated, or have been 0.
-    if (depth == 1) != (well == @well_count()) { panic("the root isn't primitive") }
-    depths.push(depth)
+// Returns what `convert` makes of each well's depth, which it's given as a float.
+inline fn Panel.map_depths<T: Plain>(self, blank: T, convert: fn(F64) -> T) -> List<T> {
+  claim result.size == @prime - 1
+
+  if @prime == 2 { return [convert(1.0)] }
+
+  // Halfway along, a primitive root's power is -1. So the second half is the first, negated.
+  (prime, half) = (F64(@prime), @well_count() / 2)
+  var wells = List.filled(@well_count(), blank)
+  var row = first_powers(F64(@root), prime, half), ones = [u64(0); row_size], at = 0
+  step = row[row_size - 1]
+  while at + row_size < half {
+    for k in 0..row_size { wells[at + k] = convert(row[k]) }
+    for k in 0..row_size { wells[half + at + k] = convert(prime - row[k]) }
+    for k in 0..row_size {
+      ones[k] = if row[k] == 1.0 { 1 } else { ones[k] }
+      row[k] = product_modulo(row[k], step, prime)
+    }
+
+    at += row_size
   }
 
-  depths
+  last_row = row
+  var has_one = ones.any(flag => flag != 0)
+  for k in 0..half - at {
+    (wells[at + k], wells[half + at + k]) = (convert(last_row[k]), convert(prime - last_row[k]))
+    has_one |= last_row[k] == 1.0
+  }
+
+  // If powers reach -1 halfway, their period divides the number of wells. If they haven't been 1
+  // by then, it's no smaller, so they can't have repeated, or have been 0.
+  if has_one or last_row[half - at - 1] != prime - 1.0 { panic("the root isn't primitive") }
+  wells
+}
+
+// Returns root, root^2 and so on, modulo the prime, until the row is full or has `count` of them.
+inline fn first_powers(root: F64, prime: F64, count: Size) -> [F64; row_size] {
+  var row = [root; row_size]
+  for k in 1..min(count, row_size) { row[k] = product_modulo(row[k / 2], row[(k - 1) / 2], prime) }
+  row
 }
 
 // Returns how deep to cut each well, so that the deepest is `deepest` and the rest are in
 // proportion. The unit is yours, such as millimeters or 32nds of an inch. Each depth is rounded to
 // the nearest unit, with halves going up, so a coarse unit can make wells equal or 0.
-pub fn Panel.cut_depths(self, deepest: u32) -> List<u32> {
+pub simd fn Panel.cut_depths(self, deepest: u32) -> List<u32> {
   claim result.size == @well_count()
-  claim every cut in result { cut <= deepest }
-  claim every well, depth in @depths() {
+  tested claim every cut in result { cut <= deepest }
+  tested claim every well, depth in @depths() {
     is_within_half(result[well], depth * deepest, @well_count())
   }
 
-  @depths().map(depth => scaled(depth, @well_count(), deepest))
+  wells = @well_count()
+  if i128(wells) * deepest > max_float_scaling {
+    return @map_depths(u32(0), depth => scaled(rounded_product_u64(depth, 1.0), wells, deepest))
+  }
+
+  ratio = cut_ratio(wells, deepest)
+  @map_depths(u32(0), depth => u32.wrap(rounded_product_u64(depth, ratio)))
+}
+
+// The most that wells * deepest can be for cut_ratio to round every cut as `scaled` does.
+const max_float_scaling = 1 << 48
+
+// Returns deepest / wells, raised by about 2^-51 of itself so that halves round up. That adds less
+// than deepest / 2^50 to a cut, and one that's short of a half is short by 1 / (2 * wells) or more.
+fn cut_ratio(wells: Size, deepest: u32) -> F64 {
+  F64(deepest) / F64(wells) * (1.0 + 2.0 * F64.epsilon())
 }
 
 // Returns depth * deepest / wells, to the nearest whole number.

@@ -1,3 +1,6 @@
+import random
+import sim
+import tasks
 import ./tests/plain
 
 test "the textbook panel has six wells" {
@@ -56,6 +59,58 @@ test "cut depths are in proportion to the deepest" {
 
 test "the deepest cut is exactly what was allowed" (extra_wells: u8, deepest: u32) {
   expect Panel.near(1 + Int(extra_wells)).cut_depths(deepest).max() == deepest
+}
+
+fn expect_plain_cuts(panel: Panel, deepest: u32) {
+  wells = u64(panel.well_count())
+  expect panel.cut_depths(deepest) == panel.depths().map(depth => plain.cut(depth, wells, deepest))
+}
+
+test "cuts agree with the plain version" (extra_wells: u8, deepest: u32) {
+  expect_plain_cuts(Panel.near(1 + 3 * Int(extra_wells)), deepest)
+}
+
+test "cuts that are exactly halfway round up, in every small panel" {
+  panel = Panel.near(each(2..100))
+  for deepest in [1, 3, 200, u32(panel.well_count() / 2), 0xffff_ffff] {
+    expect_plain_cuts(panel, deepest)
+  }
+}
+
+// These panels have 65,536 wells and 65,538.
+test "cuts agree with the plain version on each side of the limit for floats" {
+  expect_plain_cuts(Panel.near(each(65_536, 65_538)), 0xffff_ffff)
+}
+
+// The hardest cuts are at a half, or as little short of one as a cut can be.
+test "floats round cuts as the plain version does, right up to their limit" (seed: u64) {
+  var rng = random.new(seed)
+  half = (1 << 15) + (rng.next() >> (18 + rng.below(32)))
+  wells = 2 * half
+  deepest = u32(min(max_float_scaling / wells, 0xffff_ffff))
+  ratio = cut_ratio(Size(wells), deepest)
+
+  // If deepest has an inverse modulo wells, this is it.
+  inverse = u64(extended_gcd(Int(deepest), Int(wells)).0.floor_mod(Int(wells)))
+  for depth in [half, wells, plain.product(half - 1, inverse, wells), 1 + rng.next() % wells] {
+    expect rounded_product_u64(F64(depth), ratio) == plain.cut(depth, wells, deepest)
+  }
+}
+
+// Returns x and y for which a * x + b * y is the greatest common divisor.
+fn extended_gcd(a: Int, b: Int) -> (Int, Int) {
+  if b == 0 { return (1, 0) }
+  (x, y) = extended_gcd(b, a % b)
+  (y, x - a / b * y)
+}
+
+// The first two reach -1 halfway, but only after they've been 1. The modulus 15 isn't prime.
+test "a root that isn't primitive panics, and doesn't give a wrong panel" {
+  sim.allow_panics(2)
+  (prime, root): (u64, u64) = each((7, 6), (199, 198), (7, 2), (15, 3))
+  panel = Panel { prime, root }
+  expect tasks.isolated(() => panel.depths()) fails tasks.StopReport { .. }
+  expect tasks.isolated(() => panel.cut_depths(9)) fails tasks.StopReport { .. }
 }
 
 test "scaling doesn't overflow for the largest panel and the deepest cut" {

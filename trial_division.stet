@@ -3,6 +3,8 @@
 // Small divisors are tried one at a time. Larger ones are tried a turn of a wheel at a time, in
 // floating point, since processors have vectors for that and none for dividing integers.
 
+import ./whole_floats { rounded_product }
+
 // A prime above 11 has no factor in common with this, which leaves 480 divisors to try in a turn.
 const wheel: u32 = 2 * 3 * 5 * 7 * 11
 const half_wheel = wheel / 2
@@ -84,10 +86,4 @@ inline fn has_factor_by(n: u64, middle: F64, over_pair: fn(F64) -> F64) -> Bool 
   var any: u64 = 0
   for k in 0..lanes { any |= found[k] }
   any != 0
-}
-
-// Returns the whole number that's nearest to a * b, which has to be from 0 to 2^52. Floats from
-// 2^52 up have no fractions, so adding that does the rounding.
-inline fn rounded_product(a: F64, b: F64) -> F64 {
-  a.mul_add(b, 4_503_599_627_370_496.0) - 4_503_599_627_370_496.0
 }

@@ -72,7 +72,23 @@ fn check_factors() {
 
 fn check_panel(wells: Int) {
   panel = Panel.near(wells)
-  if panel.depths().sorted() != List.filled_by(panel.well_count(), i => u64(i) + 1) {
+  depths = panel.depths()
+  var power: u64 = 1
+  for depth in depths {
+    power = power * panel.root % panel.prime
+    if depth != power {
+      fail WrongAnswer { about: "the order of the depths near {wells} wells" }
+    }
+  }
+
+  count = u64(depths.size)
+  for deepest in [u32(200), 1 << 25, 0xffff_ffff] {
+    if panel.cut_depths(deepest) != depths.map(n => u32((2 * n * deepest + count) / (2 * count))) {
+      fail WrongAnswer { about: "the cuts to {deepest} near {wells} wells" }
+    }
+  }
+
+  if depths.sorted() != List.filled_by(panel.well_count(), i => u64(i) + 1) {
     fail WrongAnswer { about: "the panel near {wells} wells" }
   }
 }
@@ -82,5 +98,7 @@ fn main() {
   check_against_sieve(10_000_000)
   check_largest_primes()
   check_factors()
+  for wells in 1..=2000 { check_panel(wells) }
   check_panel(5_000_000)
+  check_panel(10_000_000)
 }

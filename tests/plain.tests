@@ -68,3 +68,9 @@ pub fn order(base: u64, prime: u64) -> u64 {
 
   count
 }
+
+// Returns depth * deepest / wells to the nearest whole number, with halves going up.
+pub fn cut(depth: u64, wells: u64, deepest: u32) -> u32 {
+  exact = i128(depth) * deepest
+  u32(exact / wells + Int(2 * (exact % wells) >= wells))
+}
