@@ -9,6 +9,8 @@
 
 pub module
 
+part power
+
 // A modulus, with the two constants that let its arithmetic do without division.
 pub type Modulus {
   pub readonly value: u64,
@@ -95,17 +97,13 @@ pub inline fn Residue.times(self, other: Residue) -> Residue {
 pub fn Residue.pow(self, exponent: u64) -> Residue {
   claim result.modulus == @modulus
 
-  // Going up from the lowest bit lets the squares run ahead of the products. A clear bit multiplies
-  // by 1, which costs less than a mispredicted branch.
-  one = @modulus.residue(1).form
-  var power = one, square = @form, bits = exponent
+  var power = Power.new(@modulus, @modulus.residue(1).form, @form), bits = exponent
   while bits != 0 {
-    power = @modulus.reduced_product(power, if (bits & 1) == 1 { square } else { one })
-    square = @modulus.reduced_product(square, square)
-    bits >>= 1
+    power.step(@modulus, bits)
+    bits >>= 2
   }
 
-  @with_form(power)
+  @with_form(power.result(@modulus))
 }
 
 // Raises several numbers to one power. They go side by side, so the processor needn't wait for one

@@ -88,6 +88,11 @@ test "powers agree with the plain version at the edges" {
   }
 }
 
+test "powers agree with the plain version for every small exponent" {
+  n = each(edge_moduli)
+  for exponent in u64(0)..70 { expect_plain_power(n / 3 + 1, exponent, n) }
+}
+
 test "powers agree with the plain version on random words" (seed: u64) {
   var rng = random.new(seed)
   expect_plain_power(rng.next(), rng.next() >> rng.below(64), random_modulus(edit rng))

@@ -1,0 +1,43 @@
+// Raises a number to a power by Yao's method, two bits of the exponent at a time.
+//
+// The squarings are the one chain that the processor has to wait for, so they go from the lowest
+// bit up, and the other products are done beside them. Every second square is multiplied into one
+// of four piles, chosen by the exponent's next two bits, and the answer is pile 1 * pile 2^2 *
+// pile 3^3. Pile 0 is thrown away, which costs less than a mispredicted branch.
+
+part of modular
+
+// A power that's partly worked out, in Montgomery form.
+type Power { square: Signed, piles: [u64; 4] }
+
+// A number that's less than the modulus from 0, as its low 64 bits and a mask that's all ones if
+// it's negative. Squaring one needn't wait for the modulus to be added.
+type Signed { low: u64, sign: u64 }
+
+// Starts on factor * base^exponent.
+inline fn Power.new(modulus: Modulus, factor: u64, base: u64) -> Power {
+  one = modulus.residue(1).form
+  Power { square: Signed { low: base, sign: 0 }, piles: [one, factor, one, one] }
+}
+
+// Takes in the lowest two of these bits. Extra steps with bits of 0 do no harm.
+inline fn Power.step(edit self, modulus: Modulus, bits: u64) {
+  form = @square.low +% (@square.sign & modulus.value)
+  @square = modulus.signed_square(modulus.signed_square(@square))
+  pile = Int(bits & 3)
+  @piles[pile] = modulus.reduced_product(@piles[pile], form)
+}
+
+inline fn Power.result(self, modulus: Modulus) -> u64 {
+  once = modulus.reduced_product(@piles[1], @piles[3])
+  twice = modulus.reduced_product(@piles[2], @piles[3])
+  modulus.reduced_product(once, modulus.reduced_product(twice, twice))
+}
+
+// This is reduced_product(x, x), without its last addition.
+inline fn Modulus.signed_square(self, x: Signed) -> Signed {
+  // A negative x has 2^64 + x for its low bits, whose square's high word is 2 * x too large.
+  high = x.low.mul_high(x.low) -% (x.sign & (x.low +% x.low))
+  multiple = (x.low *% x.low *% @word_inverse).mul_high(@value)
+  Signed { low: high -% multiple, sign: 0 -% u64(Int(high < multiple)) }
+}
