@@ -135,38 +135,56 @@ pub fn Residue.inverse(self) -> Residue fails NoInverse {
 
   if @form == 0 { fail NoInverse { common_factor: @modulus.value } }
 
-  // This is the binary extended GCD, with its halvings put off to the end, as in Kaliski's method.
-  // With x for this residue's value and n for the modulus, each pass keeps these true:
-  //
-  //     x * s == v * 2^halvings and x * r == -u * 2^halvings, modulo n (or both negated)
-  //     u * s + v * r == n, so s and r can't overflow
-  var u = @modulus.value, v = @value(), r: u64 = 0, s: u64 = 1
-  var halvings = 0, is_negated = false
-  loop {
-    zeros = v.trailing_zeros()
-    v >>= zeros
-    r <<= zeros
-    halvings += zeros
-    if u == v { break }
+  (common_factor, almost, halvings) = almost_inverse(@form, @modulus.value)
+  if common_factor != 1 { fail NoInverse { common_factor } }
 
-    is_swapped = v < u
-    is_negated = is_negated != is_swapped
-    (u, v) = (min(u, v), max(u, v) - min(u, v))
-    (r, s) = (if is_swapped { s } else { r }, r + s)
-  }
-
-  if u != 1 { fail NoInverse { common_factor: u } }
-  @modulus.residue(if is_negated { r } else { s }).halved(halvings)
+  // The form is value * 2^64, so `almost` has to be multiplied by 2^(128 - halvings) to be the
+  // inverse's form. The reduction takes away another 2^64.
+  @with_form(@modulus.reduced_product(@modulus.power_of_two(192 - halvings), almost))
 }
 
-// Divides by 2^count. A reduction divides by 2^64, so multiplying first makes it divide by less.
-fn Residue.halved(self, count: Int) -> Residue {
-  var form = @form
-  for done in 0..count by 64 {
-    form = @modulus.reduced_product(form, u64(1) << (64 - min(count - done, 64)))
+// Returns the greatest common divisor g of x and an odd n, with a number y and a count of halvings
+// for which x * y == g * 2^halvings, modulo n.
+//
+// This is the binary extended GCD, with its halvings put off to the end, as in Kaliski's method.
+// Each pass keeps x * s == v * 2^halvings and x * r == -u * 2^halvings, modulo n, or both negated.
+inline fn almost_inverse(x: u64, n: u64) -> (u64, u64, Int) {
+  require 0 < x < n
+  claim 0 <= result.2 <= 128
+
+  var halvings = x.trailing_zeros(), swaps: u64 = 0
+  var u = n, v = x >> halvings, r: u64 = 0, s: u64 = 1
+  while u != v {
+    invariant u >= 1 and v >= 1 and u * s + v * r <= n
+    invariant 0 <= halvings <= u.leading_zeros() + v.leading_zeros()
+
+    // The gap has the same zeros whichever way round it's taken, so they're counted while the two
+    // numbers are compared. That's the wait that sets this loop's speed.
+    zeros = (v -% u).trailing_zeros()
+    is_swapped = u >= v
+    gap = if is_swapped { u - v } else { v - u }
+    kept = if is_swapped { s } else { r }
+
+    // Guards would take a fifth of the time, so it's proved that none of these wraps.
+    prove zeros < 64 and 1 << zeros <= gap by bits
+    prove r + s <= n and gap * kept <= n
+    prove kept << zeros <= n
+    (u, v) = (if is_swapped { v } else { u }, gap >> (zeros & 63))
+    (r, s) = (kept <<% (zeros & 63), r +% s)
+    halvings = halvings +% zeros
+    swaps = swaps +% u64(Int(is_swapped))
   }
 
-  @with_form(form)
+  (u, if swaps % 2 == 1 { r } else { s }, halvings)
+}
+
+// Returns 2^exponent modulo this modulus.
+inline fn Modulus.power_of_two(self, exponent: Int) -> u64 {
+  require 64 <= exponent < 192
+
+  radix_cubed = @reduced_product(@radix_squared, @radix_squared)
+  start = if exponent < 128 { @radix_squared } else { radix_cubed }
+  @reduced_product(start, u64(1) << (exponent % 64))
 }
 
 inline fn Residue.with_form(self, form: u64) -> Residue { Residue { form, modulus: @modulus } }
