@@ -9,7 +9,7 @@
 
 pub module
 
-part power
+part miller_rabin, power, rows
 
 // A modulus, with the two constants that let its arithmetic do without division.
 pub type Modulus {
@@ -64,7 +64,7 @@ pub fn Modulus.new(value: u64) -> Modulus fails InvalidModulus {
 pub inline fn Modulus.residue(self, n: u64) -> Residue {
   tested claim result.value() == n % @value
 
-  Residue { form: @reduced_product(@radix_squared, n), modulus: self }
+  Residue { form: @form_of(n), modulus: self }
 }
 
 // Returns the ordinary number that this stands for, from 0 up to one less than the modulus.
@@ -97,34 +97,13 @@ pub inline fn Residue.times(self, other: Residue) -> Residue {
 pub fn Residue.pow(self, exponent: u64) -> Residue {
   claim result.modulus == @modulus
 
-  var power = Power.new(@modulus, @modulus.residue(1).form, @form), bits = exponent
+  var power = Power.new(@modulus, @modulus.form_of(1), @form), bits = exponent
   while bits != 0 {
     power.step(@modulus, bits)
     bits >>= 2
   }
 
   @with_form(power.result(@modulus))
-}
-
-// Raises several numbers to one power. They go side by side, so the processor needn't wait for one
-// product before it starts the next, and each costs much less than a call of pow.
-internal fn Modulus.powers<count>(self, bases: [u64; count], exponent: u64) -> [Residue; count] {
-  require exponent > 0
-
-  var forms = [u64(0); count]
-  for i, base in bases { forms[i] = @residue(base).form }
-
-  var powers = copy forms
-  for bit in reverse 0..exponent.bit_width() - 1 {
-    for edit power in powers { power = @reduced_product(power, power) }
-    if ((exponent >> bit) & 1) == 1 {
-      for i in 0..count { powers[i] = @reduced_product(powers[i], forms[i]) }
-    }
-  }
-
-  var residues = [@residue(0); count]
-  for i, form in powers { residues[i].form = form }
-  residues
 }
 
 // Returns the residue whose product with this one is 1. The modulus needn't be prime, but there's
@@ -188,6 +167,8 @@ inline fn Modulus.power_of_two(self, exponent: Int) -> u64 {
 }
 
 inline fn Residue.with_form(self, form: u64) -> Residue { Residue { form, modulus: @modulus } }
+
+inline fn Modulus.form_of(self, n: u64) -> u64 { @reduced_product(@radix_squared, n) }
 
 // Montgomery's reduction, which gives a * b / 2^64 modulo this modulus. It needs a to be below the
 // modulus, but b may be any size.

@@ -16,7 +16,7 @@ type Signed { low: u64, sign: u64 }
 
 // Starts on factor * base^exponent.
 inline fn Power.new(modulus: Modulus, factor: u64, base: u64) -> Power {
-  one = modulus.residue(1).form
+  one = modulus.form_of(1)
   Power { square: Signed { low: base, sign: 0 }, piles: [one, factor, one, one] }
 }
 
@@ -40,4 +40,30 @@ inline fn Modulus.signed_square(self, x: Signed) -> Signed {
   high = x.low.mul_high(x.low) -% (x.sign & (x.low +% x.low))
   multiple = (x.low *% x.low *% @word_inverse).mul_high(@value)
   Signed { low: high -% multiple, sign: 0 -% u64(Int(high < multiple)) }
+}
+
+// A Power for each number in a row.
+type RowPower { square: Row, piles: [Row; 4] }
+
+// Starts on factor * base^exponent, for ordinary numbers.
+inline fn RowPower.new(modulus: Modulus, factors: Row, bases: Row) -> RowPower {
+  (rows, radix_squared) = (modulus.for_rows(), [modulus.radix_squared; lanes])
+  ones = [modulus.form_of(1); lanes]
+  RowPower {
+    square: rows.reduced_product(radix_squared, bases),
+    piles: [ones, rows.reduced_product(radix_squared, factors), ones, ones],
+  }
+}
+
+inline fn RowPower.step(edit self, modulus: RowModulus, bits: u64) {
+  forms = @square
+  @square = modulus.reduced_square(modulus.reduced_square(forms))
+  pile = Int(bits & 3)
+  @piles[pile] = modulus.reduced_product(@piles[pile], forms)
+}
+
+inline fn RowPower.result(self, modulus: RowModulus) -> Row {
+  once = modulus.reduced_product(@piles[1], @piles[3])
+  twice = modulus.reduced_product(@piles[2], @piles[3])
+  modulus.reduced_product(once, modulus.reduced_square(twice))
 }

@@ -1,15 +1,6 @@
 import random
 import ./tests/plain { largest_prime, top }
 
-test "the bases are the first twelve primes" {
-  var expected = List<u64>()
-  for n in u64(3)..=37 {
-    if plain.is_prime(n) { expected.push(n) }
-  }
-
-  expect odd_bases.list() == expected
-}
-
 test "is_prime agrees with trial division on every small number" {
   for n in u64(0)..20_000 { expect is_prime(n) == plain.is_prime(n) }
 }
@@ -34,8 +25,7 @@ test "composites that fool the first few bases are caught" {
   )
 
   expect not is_prime(n)
-  expect plain.is_strong_probable_prime(n, 2)
-  expect odd_bases[..fooled - 1].all(base => plain.is_strong_probable_prime(n, base))
+  expect plain.first_primes[..fooled].all(base => plain.is_strong_probable_prime(n, base))
 }
 
 // 1093 and 3511 are the primes whose squares pass for base 2.
@@ -58,21 +48,6 @@ test "the primes just below 2^64 are the published ten" {
 // These have 1, 16, 32 and 57 factors of two in n - 1, and so that many squarings.
 test "primes next to multiples of large powers of two are found" {
   expect is_prime(each((1 << 61) - 1, 65_537, 0xffff_ffff_0000_0001, 29 * (1 << 57) + 1))
-}
-
-test "each round of Miller-Rabin follows the definition" {
-  for n in u64(3)..130 by 2 {
-    for base in 1..n {
-      expect passes_miller_rabin(Modulus.new(n), [base]) == plain.is_strong_probable_prime(n, base)
-    }
-  }
-}
-
-test "one witness is enough, wherever it is among the bases" {
-  var bases = [u64(2); 11]
-  expect passes_miller_rabin(Modulus.new(2047), bases)
-  bases[each(0..11)] = 3
-  expect not passes_miller_rabin(Modulus.new(2047), bases)
 }
 
 test nearest_prime {

@@ -53,6 +53,22 @@ fn check_largest_primes() {
   }
 }
 
+// A product p * (2 * p - 1) of two primes passes for up to a quarter of all bases, so these get
+// past the first base far more often than other composites do.
+fn check_pseudoprimes() {
+  for start in [u64(2), 1 << 20, 3_000_000_000] {
+    for p in start..start + 5_000_000 {
+      if primes.is_prime(p) and primes.is_prime(2 * p - 1) and primes.is_prime(p * (2 * p - 1)) {
+        fail WrongAnswer { about: "is_prime({p * (2 * p - 1)})" }
+      }
+    }
+  }
+
+  for n in [u64(3_474_749_660_383), 341_550_071_728_321, 3_825_123_056_546_413_051] {
+    if primes.is_prime(n) { fail WrongAnswer { about: "is_prime({n})" } }
+  }
+}
+
 // The smaller prime has each width in turn, and the product is close to 2^64.
 fn check_factors() {
   var rng = random.new(1)
@@ -97,6 +113,7 @@ fn main() {
   for n in [top, top - 58, top / 2 + 2, 0xffff_fffb] { check_products(n, 10_000_000) }
   check_against_sieve(10_000_000)
   check_largest_primes()
+  check_pseudoprimes()
   check_factors()
   for wells in 1..=2000 { check_panel(wells) }
   check_panel(5_000_000)

@@ -3,6 +3,7 @@ import big { Nat }
 
 pub const top: u64 = 0xffff_ffff_ffff_ffff
 pub const largest_prime: u64 = top - 58
+pub const first_primes: [u64; 12] = [2, 3, 5, 7, 11, 13, 17, 19, 23, 29, 31, 37]
 
 fn remainder(n: Nat, modulus: u64) -> u64 {
   division = n.div_rem(Nat.from_u64(modulus)) else panic("the modulus is 0")
