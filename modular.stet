@@ -51,13 +51,17 @@ pub fn Modulus.new(value: u64) -> Modulus fails InvalidModulus {
 
   if value < 3 or value % 2 == 0 { fail InvalidModulus { value } }
 
-  // The first guess is right in its low 5 bits, and each Newton step doubles that.
-  var word_inverse = (value *% 3) ^ 2
-  for _ in 0..4 { word_inverse = word_inverse *% (2 -% value *% word_inverse) }
-
   (_, radix) = u64(1).div_wide(0, value)
   (_, radix_squared) = radix.div_wide(0, value)
-  Modulus { value, word_inverse, radix_squared }
+  Modulus { value, word_inverse: word_inverse_of(value), radix_squared }
+}
+
+// Returns the inverse of an odd number, modulo 2^64.
+internal inline fn word_inverse_of(odd: u64) -> u64 {
+  // The first guess is right in its low 5 bits, and each Newton step doubles that.
+  var inverse = (odd *% 3) ^ 2
+  for _ in 0..4 { inverse = inverse *% (2 -% odd *% inverse) }
+  inverse
 }
 
 // Returns n modulo this modulus. It may be any size.

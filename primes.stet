@@ -3,16 +3,14 @@
 pub module
 
 import ./modular { Modulus }
+import ./small_primes { has_small_odd_factor, is_small_odd_prime, largest_small_prime }
 import ./trial_division { least_factor }
-
-const small_primes: [u64; 11] = [3, 5, 7, 11, 13, 17, 19, 23, 29, 31, 37]
 
 // Returns whether n is prime. The answer is exact, and involves no chance.
 pub fn is_prime(n: u64) -> Bool {
   if n < 3 or n % 2 == 0 { return n == 2 }
-  for prime in small_primes {
-    if n % prime == 0 { return n == prime }
-  }
+  if n <= largest_small_prime { return is_small_odd_prime(n) }
+  if has_small_odd_factor(n) { return false }
 
   modulus = Modulus.new(n) catch _ { panic("n is odd and above 1") }
   modulus.passes_miller_rabin()

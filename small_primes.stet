@@ -1,0 +1,48 @@
+// Tests for a small prime factor, which rules out most composites far faster than Miller-Rabin.
+
+import ./modular { word_inverse_of }
+
+// Beyond this, one more prime would cost the numbers that get that far more than it saves.
+const count = 160
+
+const odd_primes: List<u64> = first_odd_primes()
+
+internal const largest_small_prime = odd_primes[count - 1]
+
+// Multiplying by p's inverse modulo 2^64 divides p's multiples by p, which takes them to the
+// numbers up to p's limit. No two numbers have the same product, so the rest go above the limit.
+const inverses: List<u64> = odd_primes.map(word_inverse_of)
+const limits: List<u64> = odd_primes.map(prime => u64.max_value() / prime)
+
+fn first_odd_primes() -> List<u64> {
+  var primes = List<u64>(), n: u64 = 3
+  while primes.size < count {
+    if primes.all(prime => n % prime != 0) { primes.push(n) }
+    n += 2
+  }
+
+  primes
+}
+
+internal fn is_small_odd_prime(n: u64) -> Bool {
+  odd_primes.get(odd_primes.partition_point(prime => prime < n)) == n
+}
+
+// Whether an odd prime up to largest_small_prime divides n. The first 16 catch three quarters of
+// odd numbers, so they're tried before the rest.
+internal simd fn has_small_odd_factor(n: u64) -> Bool {
+  has_factor_among(n, 0, 16) or has_factor_among(n, 16, count)
+}
+
+inline fn has_factor_among(n: u64, from: Int, to: Int) -> Bool {
+  var found = [u64(0); 8]
+  for at in from..to by 8 {
+    for k in 0..8 {
+      found[k] = if n *% inverses[at + k] <= limits[at + k] { 1 } else { found[k] }
+    }
+  }
+
+  var any: u64 = 0
+  for k in 0..8 { any |= found[k] }
+  any != 0
+}
