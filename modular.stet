@@ -9,7 +9,7 @@
 
 pub module
 
-part miller_rabin, power, rows
+part miller_rabin, power, residues, rows
 
 // A modulus, with the two constants that let its arithmetic do without division.
 pub type Modulus {

@@ -44,10 +44,8 @@ fn chained_products(moduli: [Modulus], numbers: [u64]) -> u64 {
 fn list_products(moduli: [Modulus], left: [u64], right: [u64]) -> u64 {
   var checksum: u64 = 0
   for i, modulus in moduli {
-    xs = left.map(n => modulus.residue(n))
-    ys = right.map(n => modulus.residue(n))
-    products = List.filled_by(xs.size, k => xs[k].times(ys[k]))
-    checksum = checksum +% products[i].value()
+    products = modulus.residues(left).times(modulus.residues(right))
+    checksum = checksum +% products.at(i).value()
   }
 
   checksum

@@ -25,6 +25,16 @@ fn check_products(n: u64, count: Int) {
   }
 }
 
+fn check_list_products(n: u64, size: Size) {
+  modulus = Modulus.new(n)
+  var rng = random.new(n)
+  (left, right) = (List.filled_by(size, _ => rng.next()), List.filled_by(size, _ => rng.next()))
+  expected = List.filled_by(size, i => wide_product(left[i] % n, right[i] % n, n))
+  if modulus.residues(left).times(modulus.residues(right)).values() != expected {
+    fail WrongAnswer { about: "lists modulo {n}" }
+  }
+}
+
 fn check_against_sieve(limit: Size) {
   var is_crossed_out = List.filled(limit, false)
   for n in 2..limit {
@@ -110,7 +120,11 @@ fn check_panel(wells: Int) {
 }
 
 fn main() {
-  for n in [top, top - 58, top / 2 + 2, 0xffff_fffb] { check_products(n, 10_000_000) }
+  for n in [top, top - 58, top / 2 + 2, 0xffff_fffb] {
+    check_products(n, 10_000_000)
+    check_list_products(n, 1_000_003)
+  }
+
   check_against_sieve(10_000_000)
   check_largest_primes()
   check_pseudoprimes()

@@ -136,6 +136,36 @@ test "a refusal names a large common factor" {
   expect Modulus.new(p * q).residue(p * 7).inverse() fails NoInverse { common_factor: p }
 }
 
+fn expect_plain_lists(left: [u64], right: [u64], n: u64) {
+  modulus = Modulus.new(n)
+  (xs, ys) = (modulus.residues(left), modulus.residues(right))
+  expect xs.size() == left.size and xs.values() == left.map(a => a % n)
+  for i, a in left { expect xs.at(i) == modulus.residue(a) }
+  expect xs.times(ys).values()
+    == List.filled_by(left.size, i => plain.product(left[i], right[i], n))
+}
+
+test "lists of residues agree with the plain version at the edges" {
+  n = each(edge_moduli)
+  numbers = edge_numbers(n)
+  for b in numbers { expect_plain_lists(numbers, List.filled(numbers.size, b), n) }
+}
+
+test "lists of residues agree with the plain version, whatever their size" (seed: u64) {
+  var rng = random.new(seed)
+  size = rng.below(26)
+  (left, right) = (List.filled_by(size, _ => rng.next()), List.filled_by(size, _ => rng.next()))
+  expect_plain_lists(left, right, random_modulus(edit rng))
+}
+
+test "lists of different moduli or sizes can't be multiplied" {
+  sim.allow_panics(2)
+  xs = Modulus.new(7).residues([1, 2])
+  (longer, foreign) = (Modulus.new(7).residues([1, 2, 3]), Modulus.new(11).residues([1, 2]))
+  expect tasks.isolated(() => xs.times(longer)) fails tasks.StopReport { .. }
+  expect tasks.isolated(() => xs.times(foreign)) fails tasks.StopReport { .. }
+}
+
 test "mixing two moduli panics, and doesn't give a wrong answer" {
   sim.allow_panics(3)
   (x, y) = (Modulus.new(7).residue(1), Modulus.new(11).residue(1))

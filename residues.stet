@@ -1,0 +1,71 @@
+// Lists of residues that share a modulus.
+
+part of modular
+
+// Each item takes 8 bytes. In a List<Residue> it takes 32, since it has its own copy of the
+// modulus, and moving those takes longer than multiplying them.
+pub type Residues { forms: List<u64>, pub readonly modulus: Modulus }
+
+pub Residues is Equal
+
+// Returns each number modulo this modulus. They may be any size.
+pub simd fn Modulus.residues(self, numbers: [u64]) -> Residues {
+  claim result.size() == numbers.size and result.modulus == self
+
+  Residues { forms: @reduced_multiples(@radix_squared, numbers), modulus: self }
+}
+
+pub fn Residues.size(self) -> Size { @forms.size }
+
+pub inline fn Residues.at(self, index: Int) -> Residue {
+  require 0 <= index < @size()
+
+  Residue { form: @forms[index], modulus: @modulus }
+}
+
+// Returns the ordinary numbers that these stand for.
+pub simd fn Residues.values(self) -> List<u64> {
+  claim result.size == @size()
+
+  @modulus.reduced_multiples(1, @forms)
+}
+
+// Multiplies each item by the one at the same index in the other list.
+pub simd fn Residues.times(self, other: Residues) -> Residues {
+  require @modulus.value == other.modulus.value, @size() == other.size()
+  claim result.size() == @size() and result.modulus == @modulus
+
+  var forms = List<u64>()
+  forms.reserve(@size())
+  rows = @modulus.for_rows()
+  for at in 0..@size().round_down(lanes) by lanes {
+    forms.extend(rows.reduced_product(row_at(@forms, at), row_at(other.forms, at)))
+  }
+
+  for i in forms.size..@size() {
+    forms.push(@modulus.reduced_product(@forms[i], other.forms[i]))
+  }
+
+  Residues { forms, modulus: @modulus }
+}
+
+// Returns the reduced product of the factor with each number.
+inline fn Modulus.reduced_multiples(self, factor: u64, numbers: [u64]) -> List<u64> {
+  var products = List<u64>()
+  products.reserve(numbers.size)
+  (rows, factors) = (@for_rows(), [factor; lanes])
+  for at in 0..numbers.size.round_down(lanes) by lanes {
+    products.extend(rows.reduced_product(factors, row_at(numbers, at)))
+  }
+
+  for n in numbers[products.size..] { products.push(@reduced_product(factor, n)) }
+  products
+}
+
+inline fn row_at(words: [u64], at: Int) -> Row {
+  require 0 <= at <= words.size - lanes
+
+  var row = [u64(0); lanes]
+  for k in 0..lanes { row[k] = words[at + k] }
+  row
+}
