@@ -104,6 +104,9 @@ pub inline fn Residue.times(self, other: Residue) -> Residue {
 pub fn Residue.pow(self, exponent: u64) -> Residue {
   claim result.modulus == @modulus
 
+  // Putting a Power's piles together takes longer than they save on a short exponent.
+  if exponent < 1 << 12 { return @short_pow(exponent) }
+
   var power = Power.new(@modulus, @modulus.form_of(1), @form), bits = exponent
   while bits != 0 {
     power.step(@modulus, bits)
@@ -111,6 +114,19 @@ pub fn Residue.pow(self, exponent: u64) -> Residue {
   }
 
   @with_form(power.result(@modulus))
+}
+
+// Goes a bit at a time. A clear bit multiplies by 1, which costs less than a mispredicted branch.
+inline fn Residue.short_pow(self, exponent: u64) -> Residue {
+  one = @modulus.form_of(1)
+  var power = one, square = @form, bits = exponent
+  while bits != 0 {
+    power = @modulus.reduced_product(power, if (bits & 1) == 1 { square } else { one })
+    square = @modulus.reduced_product(square, square)
+    bits >>= 1
+  }
+
+  @with_form(power)
 }
 
 // Returns the residue whose product with this one is 1. The modulus needn't be prime, but there's

@@ -88,9 +88,10 @@ test "powers agree with the plain version at the edges" {
   }
 }
 
-test "powers agree with the plain version for every small exponent" {
+test "powers agree with the plain version for short exponents, and where long ones begin" {
   n = each(edge_moduli)
   for exponent in u64(0)..70 { expect_plain_power(n / 3 + 1, exponent, n) }
+  for exponent in u64(4090)..4120 { expect_plain_power(n / 3 + 1, exponent, n) }
 }
 
 test "powers agree with the plain version on random words" (seed: u64) {
