@@ -171,6 +171,7 @@ inline fn almost_inverse(x: u64, n: u64) -> (u64, u64, Int) {
     prove zeros < 64 and 1 << zeros <= gap by bits
     prove r + s <= n and gap * kept <= n
     prove kept << zeros <= n
+    prove (gap >> zeros).leading_zeros() >= max(u, v).leading_zeros() + zeros by bits
     (u, v) = (if is_swapped { v } else { u }, gap >> (zeros & 63))
     (r, s) = (kept <<% (zeros & 63), r +% s)
     halvings = halvings +% zeros
