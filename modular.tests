@@ -1,6 +1,6 @@
 // Tests of the private parts. Those of what callers see are in tests/modular.tests.
 import random
-import ./tests/plain { largest_prime, top }
+import ./tests/plain { top }
 
 fn expect_rows_agree(n: u64, a: Row, b: Row) {
   modulus = Modulus.new(n)
@@ -24,6 +24,14 @@ test "rows agree with single products on random words" (seed: u64) {
   var a = [u64(0); lanes], b = [u64(0); lanes]
   for k in 0..lanes { (a[k], b[k]) = (rng.next() % n, rng.next()) }
   expect_rows_agree(n, a, b)
+}
+
+// This gives the tested claims lists that are long enough to have a row.
+test "a list's squares are right in its rows and after them" (seed: u64) {
+  var rng = random.new(seed)
+  modulus = Modulus.new(rng.next() | 3)
+  xs = modulus.residues(List.filled_by(lanes + 3, _ => rng.next()))
+  expect xs.times(xs).values() == xs.values().map(x => plain.product(x, x, modulus.value))
 }
 
 test "the bases are the first twelve primes" {

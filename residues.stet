@@ -11,6 +11,7 @@ pub Residues is Equal
 // Returns each number modulo this modulus. They may be any size.
 pub simd fn Modulus.residues(self, numbers: [u64]) -> Residues {
   claim result.size() == numbers.size and result.modulus == self
+  tested claim every i, n in numbers { result.at(i).value() == n % @value }
 
   Residues { forms: @reduced_multiples(@radix_squared, numbers), modulus: self }
 }
@@ -26,6 +27,7 @@ pub inline fn Residues.at(self, index: Int) -> Residue {
 // Returns the ordinary numbers that these stand for.
 pub simd fn Residues.values(self) -> List<u64> {
   claim result.size == @size()
+  tested claim every i, value in result { value == @at(i).value() }
 
   @modulus.reduced_multiples(1, @forms)
 }
@@ -34,6 +36,7 @@ pub simd fn Residues.values(self) -> List<u64> {
 pub simd fn Residues.times(self, other: Residues) -> Residues {
   require @modulus.value == other.modulus.value, @size() == other.size()
   claim result.size() == @size() and result.modulus == @modulus
+  tested claim every i in 0..@size() { result.at(i) == @at(i).times(other.at(i)) }
 
   var forms = List<u64>()
   forms.reserve(@size())

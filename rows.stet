@@ -45,7 +45,7 @@ inline fn RowModulus.reduced_square(self, a: Row) -> Row {
     cross = half_product(a[k], a[k] >> 32)
     square.low[k] = half_product(a[k], a[k])
     square.middle[k] = (square.low[k] >> 32) +% (cross <<% 1)
-    square.high[k] = half_product(a[k] >> 32, a[k] >> 32) +% ((cross + (square.low[k] >> 33)) >> 31)
+    square.high[k] = half_product(a[k] >> 32, a[k] >> 32) + ((cross + (square.low[k] >> 33)) >> 31)
   }
 
   @reduced(square)

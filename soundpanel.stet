@@ -122,7 +122,7 @@ pub simd fn Panel.cut_depths(self, deepest: u32) -> List<u32> {
   }
 
   ratio = cut_ratio(wells, deepest)
-  @map_depths(u32(0), depth => u32.wrap(rounded_product_u64(depth, ratio)))
+  @map_depths(u32(0), depth => u32(rounded_product_u64(depth, ratio)))
 }
 
 // The most that wells * deepest can be for cut_ratio to round every cut as `scaled` does.
