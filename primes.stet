@@ -51,7 +51,7 @@ pub spec fn is_as_near(target: Int, a: Int, b: Int) -> Bool {
 // Returns the primes whose product is n, smallest first, and each as often as it divides n.
 //
 // This is trial division, which stops as soon as what's left is prime. So its time depends on the
-// second largest factor, and the product of two 32-bit primes takes seconds.
+// second largest factor, and the product of two 32-bit primes takes longest.
 pub fn prime_factors(n: u64) -> List<u64> {
   require n > 0
 
@@ -72,7 +72,7 @@ NotPrime is Shown {
 }
 
 // Returns the least number whose powers include every nonzero residue modulo the prime. This has to
-// factor prime - 1, which can take seconds when the prime is near 2^64.
+// factor prime - 1, which can take a tenth of a second when the prime is near 2^64.
 pub fn primitive_root(prime: u64) -> u64 fails NotPrime {
   claim succeeds == is_prime(prime)
   claim if succeeds { 0 < result < prime }
