@@ -54,9 +54,10 @@ test "each round of Miller-Rabin follows the definition" {
   }
 }
 
-// The larger composite passes for every prime up to 31.
+// The second composite passes for every prime up to 31, and the third fills a word.
 test "one witness is enough, wherever it is among the bases" {
-  (n, liar, witness): (u64, u8, u8) = each((2047, 2, 3), (3_825_123_056_546_413_051, 31, 37))
+  (n, liar, witness): (u64, u8, u8) =
+    each((2047, 2, 3), (3_825_123_056_546_413_051, 31, 37), (14_969_703_834_359_832_421, 17, 19))
   var bases = [liar; 12]
   expect Modulus.new(n).passes_for(Bases.new(bases))
   bases[each(0..12)] = witness

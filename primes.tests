@@ -11,7 +11,8 @@ test "is_prime agrees with trial division on 32-bit numbers" (seed: u64) {
   for n in start..start + 20 { expect is_prime(n) == plain.is_prime(n) }
 }
 
-// These are the least composites that pass for the first so many primes (OEIS A014233).
+// These are the least composites that pass for the first so many primes (OEIS A014233), and then
+// one that fills a word.
 test "composites that fool the first few bases are caught" {
   (n, fooled): (u64, Int) = each(
     (2047, 1),
@@ -22,6 +23,7 @@ test "composites that fool the first few bases are caught" {
     (3_474_749_660_383, 6),
     (341_550_071_728_321, 8),
     (3_825_123_056_546_413_051, 11),
+    (14_969_703_834_359_832_421, 7),
   )
 
   expect not is_prime(n)
@@ -49,6 +51,8 @@ test "the primes just below 2^64 are the published ten" {
 test "primes next to multiples of large powers of two are found" {
   expect is_prime(each((1 << 61) - 1, 65_537, 0xffff_ffff_0000_0001, 29 * (1 << 57) + 1))
 }
+
+test "the prime that needs the most squarings is found" { expect is_prime(27 * (1 << 59) + 1) }
 
 test nearest_prime {
   0                     => 2
@@ -104,7 +108,9 @@ test "each small prime gets its least primitive root, and other numbers are refu
   }
 }
 
+// Only the largest factor of 86,170, which is 1231, shows that 2 isn't a root of 86,171.
 test primitive_root {
+  86_171                => 7
   110_881               => 69
   998_244_353           => 3
   0x7fff_ffff           => 7

@@ -167,6 +167,13 @@ test "lists of different moduli or sizes can't be multiplied" {
   expect tasks.isolated(() => xs.times(foreign)) fails tasks.StopReport { .. }
 }
 
+// Empty lists have no items for a claim to look at, so only the `require` can stop this.
+test "even empty lists of different moduli can't be multiplied" {
+  sim.allow_panics(1)
+  (xs, ys) = (Modulus.new(101).residues([]), Modulus.new(7).residues([]))
+  expect tasks.isolated(() => xs.times(ys)) fails tasks.StopReport { .. }
+}
+
 test "mixing two moduli panics, and doesn't give a wrong answer" {
   sim.allow_panics(3)
   (x, y) = (Modulus.new(7).residue(1), Modulus.new(11).residue(1))
