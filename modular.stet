@@ -9,7 +9,10 @@
 
 pub module
 
+import ./proofs/remainders { product_of_remainders, same_remainder }
+
 part miller_rabin, power, residues, rows
+part proofs/montgomery
 
 // A modulus, with the two constants that let its arithmetic do without division.
 pub type Modulus {
@@ -44,6 +47,16 @@ Residue is Shown {
   fn text(self) -> Text { "{@value()} (mod {@modulus.value})" }
 }
 
+// `==` compares forms, and a value has only one of those.
+pub proof fn equal_values_are_equal_residues(a: Residue, b: Residue) {
+  claim (a == b) == (a.modulus.value == b.modulus.value and a.value() == b.value())
+
+  if a.modulus.value == b.modulus.value {
+    same_modulus(a.modulus, b.modulus)
+    forms_are_unique(a.modulus, a.form, b.form)
+  }
+}
+
 // Sets up a modulus. This divides, so do it once and keep the result.
 pub fn Modulus.new(value: u64) -> Modulus fails InvalidModulus {
   claim succeeds == (value > 1 and value % 2 == 1)
@@ -66,17 +79,26 @@ internal inline fn word_inverse_of(odd: u64) -> u64 {
 
 // Returns n modulo this modulus. It may be any size.
 pub inline fn Modulus.residue(self, n: u64) -> Residue {
-  tested claim result.value() == n % @value
+  claim result.value() == n % @value and result.modulus == self
 
   Residue { form: @form_of(n), modulus: self }
 }
 
 // Returns the ordinary number that this stands for, from 0 up to one less than the modulus.
-pub inline fn Residue.value(self) -> u64 { @modulus.reduced_product(@form, 1) }
+pub inline fn Residue.value(self) -> u64 {
+  claim result < @modulus.value
+  claim result == @modulus.meaning(@form)
+
+  @modulus.reduced_product(@form, 1)
+}
 
 pub inline fn Residue.plus(self, other: Residue) -> Residue {
   require @modulus.value == other.modulus.value
-  tested claim result.value() == (@value() + other.value()) % @modulus.value
+  claim result.value() == (@value() + other.value()) % @modulus.value
+  claim result.modulus == @modulus
+
+  proof same_modulus(@modulus, other.modulus)
+  proof meaning_of_sum(@modulus, @form, other.form)
 
   // The plain sum could overflow when the modulus is above 2^63.
   room = @modulus.value - other.form
@@ -85,18 +107,28 @@ pub inline fn Residue.plus(self, other: Residue) -> Residue {
 
 pub inline fn Residue.minus(self, other: Residue) -> Residue {
   require @modulus.value == other.modulus.value
-  tested claim (result.value() + other.value()) % @modulus.value == @value()
+  claim (result.value() + other.value()) % @modulus.value == @value()
+  claim result.modulus == @modulus
 
+  proof same_modulus(@modulus, other.modulus)
+  proof meaning_of_sum(@modulus, @modulus.difference(@form, other.form), other.form)
   @with_form(@modulus.difference(@form, other.form))
 }
 
 pub inline fn Residue.times(self, other: Residue) -> Residue {
   require @modulus.value == other.modulus.value
-  tested claim result.value() == @value() * other.value() % @modulus.value
+  claim result.value() == @value() * other.value() % @modulus.value
+  claim result.modulus == @modulus
+
+  proof same_modulus(@modulus, other.modulus)
+  proof meaning_of_product(@modulus, @form, other.form)
 
   // This is reduced_product, but with `other` multiplied first. In a chain such as x = x.times(y),
   // that part then needn't wait for x, which saves a quarter of the time.
   multiple = @form *% (other.form *% @modulus.word_inverse)
+  prove multiple == @form *% other.form *% @modulus.word_inverse
+  prove @modulus.reduced(@form.mul_high(other.form), multiple)
+    == @modulus.reduced_product(@form, other.form)
   @with_form(@modulus.reduced(@form.mul_high(other.form), multiple))
 }
 
@@ -192,7 +224,12 @@ inline fn Modulus.power_of_two(self, exponent: Int) -> u64 {
 
 inline fn Residue.with_form(self, form: u64) -> Residue { Residue { form, modulus: @modulus } }
 
-inline fn Modulus.form_of(self, n: u64) -> u64 { @reduced_product(@radix_squared, n) }
+inline fn Modulus.form_of(self, n: u64) -> u64 {
+  claim result < @value and @meaning(result) == n % @value
+
+  proof meaning_of_conversion(self, n)
+  @reduced_product(@radix_squared, n)
+}
 
 // Montgomery's reduction, which gives a * b / 2^64 modulo this modulus. It needs a to be below the
 // modulus, but b may be any size.
@@ -200,6 +237,9 @@ inline fn Modulus.form_of(self, n: u64) -> u64 { @reduced_product(@radix_squared
 // It subtracts the multiple of the modulus that has the same low word as the product. The textbook
 // adds a multiple instead, which needs a 129th bit when the modulus is above 2^63.
 inline fn Modulus.reduced_product(self, a: u64, b: u64) -> u64 {
+  claim if a < @value { result < @value and result == @meaning(a * b) }
+
+  proof if a < @value { reduction(self, a * b, a *% b *% @word_inverse) }
   @reduced(a.mul_high(b), a *% b *% @word_inverse)
 }
 
