@@ -9,10 +9,10 @@
 
 pub module
 
-import ./proofs/remainders { product_of_remainders, same_remainder }
+import ./proofs/remainders { power_by_digit, product_of_remainders, same_factors, same_remainder }
 
 part miller_rabin, power, residues, rows
-part proofs/montgomery
+part proofs/montgomery, proofs/powers
 
 // A modulus, with the two constants that let its arithmetic do without division.
 pub type Modulus {
@@ -134,6 +134,7 @@ pub inline fn Residue.times(self, other: Residue) -> Residue {
 
 // Returns this to a power. Anything to the power 0 is 1, even 0.
 pub fn Residue.pow(self, exponent: u64) -> Residue {
+  claim result.value() == Int(@value()).power(exponent) % @modulus.value
   claim result.modulus == @modulus
 
   // Putting a Power's piles together takes longer than they save on a short exponent.
@@ -141,6 +142,9 @@ pub fn Residue.pow(self, exponent: u64) -> Residue {
 
   var power = Power.new(@modulus, @modulus.form_of(1), @form), bits = exponent
   while bits != 0 {
+    invariant power.is_reduced(@modulus)
+    invariant power.outcome(@modulus, bits) == Int(@value()).power(exponent) % @modulus.value
+
     power.step(@modulus, bits)
     bits >>= 2
   }
@@ -150,9 +154,17 @@ pub fn Residue.pow(self, exponent: u64) -> Residue {
 
 // Goes a bit at a time. A clear bit multiplies by 1, which costs less than a mispredicted branch.
 inline fn Residue.short_pow(self, exponent: u64) -> Residue {
+  claim result.value() == Int(@value()).power(exponent) % @modulus.value
+  claim result.modulus == @modulus
+
   one = @modulus.form_of(1)
   var power = one, square = @form, bits = exponent
   while bits != 0 {
+    invariant power < @modulus.value and square < @modulus.value
+    invariant @modulus.meaning(power) * @modulus.meaning(square).power(bits) % @modulus.value
+      == Int(@value()).power(exponent) % @modulus.value
+
+    proof bit_keeps_outcome(@modulus.meaning(power), @modulus.meaning(square), bits, @modulus.value)
     power = @modulus.reduced_product(power, if (bits & 1) == 1 { square } else { one })
     square = @modulus.reduced_product(square, square)
     bits >>= 1
@@ -237,7 +249,7 @@ inline fn Modulus.form_of(self, n: u64) -> u64 {
 // It subtracts the multiple of the modulus that has the same low word as the product. The textbook
 // adds a multiple instead, which needs a 129th bit when the modulus is above 2^63.
 inline fn Modulus.reduced_product(self, a: u64, b: u64) -> u64 {
-  claim if a < @value { result < @value and result == @meaning(a * b) }
+  claim if a < @value { result == @product(a, b) }
 
   proof if a < @value { reduction(self, a * b, a *% b *% @word_inverse) }
   @reduced(a.mul_high(b), a *% b *% @word_inverse)

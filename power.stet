@@ -14,21 +14,61 @@ type Power { square: Signed, piles: [u64; 4] }
 // it's negative. Squaring one needn't wait for the modulus to be added.
 type Signed { low: u64, sign: u64 }
 
+spec fn Signed.number(self) -> Int {
+  if @sign == 0 { @low } else { @low - radix() }
+}
+
+spec fn Signed.is_reduced(self, modulus: Modulus) -> Bool {
+  (@sign == 0 or @sign == u64.max_value()) and -modulus.value < @number() < modulus.value
+}
+
+spec fn Signed.form(self, modulus: Modulus) -> u64 {
+  if @sign == 0 { @low } else { @low +% modulus.value }
+}
+
+spec fn Power.is_reduced(self, modulus: Modulus) -> Bool {
+  @square.is_reduced(modulus) and every pile in 0..4 { @piles[pile] < modulus.value }
+}
+
+// The answer that this will give, once it has taken in these bits.
+spec fn Power.outcome(self, modulus: Modulus, bits: u64) -> Int {
+  modulus.outcome(@square.form(modulus), @piles[1], @piles[2], @piles[3], bits)
+}
+
 // Starts on factor * base^exponent.
 inline fn Power.new(modulus: Modulus, factor: u64, base: u64) -> Power {
+  proved require factor < modulus.value and base < modulus.value
+  claim result.is_reduced(modulus)
+  claim every bits: u64 {
+    result.outcome(modulus, bits)
+      == modulus.meaning(factor) * modulus.meaning(base).power(bits) % modulus.value
+  } by {
+    first_outcome(modulus, base, factor, modulus.form_of(1), bits)
+  }
+
   one = modulus.form_of(1)
   Power { square: Signed { low: base, sign: 0 }, piles: [one, factor, one, one] }
 }
 
 // Takes in the lowest two of these bits. Extra steps with bits of 0 do no harm.
 inline fn Power.step(edit self, modulus: Modulus, bits: u64) {
+  proved require @is_reduced(modulus)
+  claim @is_reduced(modulus)
+  claim @outcome(modulus, bits >> 2) == (old self).outcome(modulus, bits)
+
   form = @square.low +% (@square.sign & modulus.value)
+  prove form == @square.form(modulus)
+  proof step_keeps_outcome(modulus, form, @piles[1], @piles[2], @piles[3], bits)
   @square = modulus.signed_square(modulus.signed_square(@square))
   pile = Int(bits & 3)
   @piles[pile] = modulus.reduced_product(@piles[pile], form)
 }
 
 inline fn Power.result(self, modulus: Modulus) -> u64 {
+  proved require @is_reduced(modulus)
+  claim result < modulus.value and modulus.meaning(result) == @outcome(modulus, 0)
+
+  proof last_outcome(modulus, @square.form(modulus), @piles[1], @piles[2], @piles[3])
   once = modulus.reduced_product(@piles[1], @piles[3])
   twice = modulus.reduced_product(@piles[2], @piles[3])
   modulus.reduced_product(once, modulus.reduced_product(twice, twice))
@@ -36,8 +76,21 @@ inline fn Power.result(self, modulus: Modulus) -> u64 {
 
 // This is reduced_product(x, x), without its last addition.
 inline fn Modulus.signed_square(self, x: Signed) -> Signed {
+  proved require x.is_reduced(self)
+  claim result.is_reduced(self) and result.form(self) == @product(x.form(self), x.form(self))
+
+  spec square = x.number() * x.number()
+  spec form = x.form(self)
+  prove x.low *% x.low == square % radix()
+  prove 0 <= square < @value * radix()
+  proof reduction(self, square, x.low *% x.low *% @word_inverse)
+  proof same_remainder(form * form, square, if x.sign == 0 { 0 } else { form + x.number() }, @value)
+  proof meaning_of_remainder(self, square)
+  proof meaning_of_remainder(self, form * form)
+
   // A negative x has 2^64 + x for its low bits, whose square's high word is 2 * x too large.
   high = x.low.mul_high(x.low) -% (x.sign & (x.low +% x.low))
+  prove high == square / radix() by { cases x.sign == 0 }
   multiple = (x.low *% x.low *% @word_inverse).mul_high(@value)
   Signed { low: high -% multiple, sign: 0 -% u64(Int(high < multiple)) }
 }

@@ -19,3 +19,30 @@ pub proof fn same_remainder(a: Int, b: Int, times: Int, n: Int) {
 
   division_is_unique(a, n, b / n + times, b % n)
 }
+
+// Either factor of a product can be swapped for one with the same remainder.
+pub proof fn same_factors(a: Int, other_a: Int, b: Int, other_b: Int, n: Int) {
+  require a >= 0, other_a >= 0, b >= 0, other_b >= 0, n > 0
+  require a % n == other_a % n, b % n == other_b % n
+  claim a * b % n == other_a * other_b % n
+
+  product_of_remainders(a, b, n)
+  product_of_remainders(other_a, other_b, n)
+}
+
+// Splits a power at its exponent's lowest digit.
+pub proof fn power_by_digit(x: Int, exponent: Int, radix: Int, n: Int) {
+  require x >= 0, exponent >= 0, radix > 0, n > 0
+
+  spec (digit, rest) = (exponent % radix, exponent / radix)
+  claim x.power(exponent) == x.power(digit) * x.power(radix).power(rest)
+  claim (x.power(radix) % n).power(rest) % n == x.power(radix).power(rest) % n
+  claim x.power(digit) >= 0 and x.power(radix) >= 0
+  claim x.power(radix).power(rest) >= 0 and (x.power(radix) % n).power(rest) >= 0
+
+  power_of_sum(x, digit, radix * rest)
+  power_of_power(x, radix, rest)
+  power_of_remainder(x, digit, n)
+  power_of_remainder(x, radix, n)
+  power_of_remainder(x.power(radix), rest, n)
+}
