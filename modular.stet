@@ -9,10 +9,13 @@
 
 pub module
 
-import ./proofs/remainders { power_by_digit, product_of_remainders, same_factors, same_remainder }
+import ./definitions { is_gcd }
+import ./proofs/remainders {
+  divides_remainder, power_by_digit, product_of_remainders, same_factors, same_remainder,
+}
 
 part miller_rabin, power, residues, rows
-part proofs/montgomery, proofs/powers
+part proofs/inverses, proofs/montgomery, proofs/powers
 
 // A modulus, with the two constants that let its arithmetic do without division.
 pub type Modulus {
@@ -176,12 +179,33 @@ inline fn Residue.short_pow(self, exponent: u64) -> Residue {
 // Returns the residue whose product with this one is 1. The modulus needn't be prime, but there's
 // no inverse if the two have a common factor.
 pub fn Residue.inverse(self) -> Residue fails NoInverse {
-  tested claim succeeds == (@value().gcd(@modulus.value) == 1)
-  tested claim if succeeds { result.value() * @value() % @modulus.value == 1 }
+  claim if succeeds { result.value() * @value() % @modulus.value == 1 }
+  claim if succeeds {
+    result.modulus == @modulus and is_gcd(1, @value(), @modulus.value)
+  }
 
+  claim if fails NoInverse { common_factor: factor } {
+    factor > 1 and is_gcd(factor, @value(), @modulus.value)
+  }
+
+  // It never refuses a number that has an inverse.
+  claim if fails {
+    every other: u64 { other * @value() % @modulus.value != 1 }
+  }
+
+  proof meaning_undoes_radix(@modulus, 0)
   if @form == 0 { fail NoInverse { common_factor: @modulus.value } }
 
   (common_factor, almost, halvings) = almost_inverse(@form, @modulus.value)
+  proof {
+    spec inverse = @modulus.product((1 << (192 - halvings)) % @modulus.value, almost)
+    halvings_cancel(@modulus, @form, almost, common_factor, halvings)
+    common_factor_is_greatest(@modulus, @form, common_factor, @modulus.meaning(inverse))
+    if common_factor != 1 {
+      common_factor_rules_out_inverse(@value(), @modulus.value, common_factor)
+    }
+  }
+
   if common_factor != 1 { fail NoInverse { common_factor } }
 
   // The form is value * 2^64, so `almost` has to be multiplied by 2^(128 - halvings) to be the
@@ -196,12 +220,24 @@ pub fn Residue.inverse(self) -> Residue fails NoInverse {
 // Each pass keeps x * s == v * 2^halvings and x * r == -u * 2^halvings, modulo n, or both negated.
 inline fn almost_inverse(x: u64, n: u64) -> (u64, u64, Int) {
   require 0 < x < n
-  claim 0 <= result.2 <= 128
+  proved require n % 2 == 1
+  claim 1 <= result.2 <= 128
+  claim 1 <= result.0 <= x and x % result.0 == 0 and n % result.0 == 0
+  claim x * result.1 % n == result.0 * (1 << result.2) % n
 
   var halvings = x.trailing_zeros(), swaps: u64 = 0
   var u = n, v = x >> halvings, r: u64 = 0, s: u64 = 1
+
+  // These make up x from u and v, as s and r make up n.
+  spec var x_per_u = 0
+  spec var x_per_v = 1 << halvings
+  prove halvings < 64 and v % 2 == 1 and v << halvings == x by bits
   while u != v {
-    invariant u >= 1 and v >= 1 and u * s + v * r <= n
+    invariant u % 2 == 1 and v % 2 == 1 and u * s + v * r == n
+    invariant x_per_u >= 0 and x_per_v >= 0 and u * x_per_u + v * x_per_v == x
+    invariant s * x_per_v - r * x_per_u
+      == if swaps % 2 == 0 { 1 << halvings } else { -(1 << halvings) }
+    invariant halvings > 0 or u != v
     invariant 0 <= halvings <= u.leading_zeros() + v.leading_zeros()
 
     // The gap has the same zeros whichever way round it's taken, so they're counted while the two
@@ -212,14 +248,27 @@ inline fn almost_inverse(x: u64, n: u64) -> (u64, u64, Int) {
     kept = if is_swapped { s } else { r }
 
     // Guards would take a fifth of the time, so it's proved that none of these wraps.
-    prove zeros < 64 and 1 << zeros <= gap by bits
+    prove 0 < zeros < 64 and 1 << zeros <= gap by bits
+    prove (gap >> zeros) % 2 == 1 and (gap >> zeros) << zeros == gap by bits
     prove r + s <= n and gap * kept <= n
     prove kept << zeros <= n
     prove (gap >> zeros).leading_zeros() >= max(u, v).leading_zeros() + zeros by bits
+    proof shift_of_sum(halvings, zeros)
+    spec kept_per = if is_swapped { x_per_u } else { x_per_v }
+    spec x_per_u += x_per_v
+    spec x_per_v = kept_per * (1 << zeros)
     (u, v) = (if is_swapped { v } else { u }, gap >> (zeros & 63))
     (r, s) = (kept <<% (zeros & 63), r +% s)
     halvings = halvings +% zeros
     swaps = swaps +% u64(Int(is_swapped))
+  }
+
+  proof division_is_unique(n, u, r + s, 0)
+  proof division_is_unique(x, u, x_per_u + x_per_v, 0)
+  proof if swaps % 2 == 1 {
+    same_remainder(x * r, u * (1 << halvings), x_per_v, n)
+  } else {
+    same_remainder(x * s, u * (1 << halvings), x_per_u, n)
   }
 
   (u, if swaps % 2 == 1 { r } else { s }, halvings)
@@ -228,9 +277,18 @@ inline fn almost_inverse(x: u64, n: u64) -> (u64, u64, Int) {
 // Returns 2^exponent modulo this modulus.
 inline fn Modulus.power_of_two(self, exponent: Int) -> u64 {
   require 64 <= exponent < 192
+  claim result == (1 << exponent) % @value
 
   radix_cubed = @reduced_product(@radix_squared, @radix_squared)
   start = if exponent < 128 { @radix_squared } else { radix_cubed }
+  proof if exponent < 128 {
+    meaning_of_shift(self, start, 128, exponent % 64)
+  } else {
+    meaning_of_conversion(self, @radix_squared)
+    product_of_remainders(1 << 128, radix(), @value)
+    meaning_of_shift(self, start, 192, exponent % 64)
+  }
+
   @reduced_product(start, u64(1) << (exponent % 64))
 }
 

@@ -46,3 +46,20 @@ pub proof fn power_by_digit(x: Int, exponent: Int, radix: Int, n: Int) {
   power_of_remainder(x, radix, n)
   power_of_remainder(x.power(radix), rest, n)
 }
+
+// A divisor of a and b also divides a * x + b * y.
+pub proof fn divides_combination(divisor: Int, a: Int, x: Int, b: Int, y: Int) {
+  require divisor > 0, a >= 0, b >= 0, a * x + b * y >= 0
+  require a % divisor == 0, b % divisor == 0
+  claim (a * x + b * y) % divisor == 0
+
+  division_is_unique(a * x + b * y, divisor, a / divisor * x + b / divisor * y, 0)
+}
+
+// A divisor of a and n also divides the remainder of any multiple of a.
+pub proof fn divides_remainder(divisor: Int, a: Int, times: Int, n: Int) {
+  require divisor > 0, a >= 0, times >= 0, n > 0, a % divisor == 0, n % divisor == 0
+  claim a * times % n % divisor == 0
+
+  divides_combination(divisor, a, times, n, -(a * times / n))
+}
