@@ -10,6 +10,7 @@
 pub module
 
 import ./definitions { is_gcd }
+import ./proofs/halves { high_half, low_half, product_by_halves }
 import ./proofs/remainders {
   divides_remainder, power_by_digit, product_of_remainders, same_factors, same_remainder,
 }
@@ -121,10 +122,9 @@ pub inline fn Residue.minus(self, other: Residue) -> Residue {
 pub inline fn Residue.times(self, other: Residue) -> Residue {
   require @modulus.value == other.modulus.value
   claim result.value() == @value() * other.value() % @modulus.value
-  claim result.modulus == @modulus
+  claim result.modulus == @modulus and result.form == @modulus.product(@form, other.form)
 
   proof same_modulus(@modulus, other.modulus)
-  proof meaning_of_product(@modulus, @form, other.form)
 
   // This is reduced_product, but with `other` multiplied first. In a chain such as x = x.times(y),
   // that part then needn't wait for x, which saves a quarter of the time.

@@ -5,13 +5,18 @@ part of modular
 // Each item takes 8 bytes. In a List<Residue> it takes 32, since it has its own copy of the
 // modulus, and moving those takes longer than multiplying them.
 pub type Residues { forms: List<u64>, pub readonly modulus: Modulus }
+  claim every form in @forms { form < @modulus.value }
 
 pub Residues is Equal
 
 // Returns each number modulo this modulus. They may be any size.
 pub simd fn Modulus.residues(self, numbers: [u64]) -> Residues {
   claim result.size() == numbers.size and result.modulus == self
-  tested claim every i, n in numbers { result.at(i).value() == n % @value }
+  claim every i, n in numbers { result.at(i).value() == n % @value }
+
+  prove every n in numbers { @meaning(@product(@radix_squared, n)) == n % @value } by {
+    meaning_of_conversion(self, n)
+  }
 
   Residues { forms: @reduced_multiples(@radix_squared, numbers), modulus: self }
 }
@@ -27,7 +32,7 @@ pub inline fn Residues.at(self, index: Int) -> Residue {
 // Returns the ordinary numbers that these stand for.
 pub simd fn Residues.values(self) -> List<u64> {
   claim result.size == @size()
-  tested claim every i, value in result { value == @at(i).value() }
+  claim every i, value in result { value == @at(i).value() }
 
   @modulus.reduced_multiples(1, @forms)
 }
@@ -36,16 +41,23 @@ pub simd fn Residues.values(self) -> List<u64> {
 pub simd fn Residues.times(self, other: Residues) -> Residues {
   require @modulus.value == other.modulus.value, @size() == other.size()
   claim result.size() == @size() and result.modulus == @modulus
-  tested claim every i in 0..@size() { result.at(i) == @at(i).times(other.at(i)) }
+  claim every i in 0..@size() { result.at(i) == @at(i).times(other.at(i)) }
 
+  proof same_modulus(@modulus, other.modulus)
   var forms = List<u64>()
   forms.reserve(@size())
   rows = @modulus.for_rows()
   for at in 0..@size().round_down(lanes) by lanes {
+    invariant forms.size == at
+    invariant every i in 0..at { forms[i] == @modulus.product(@forms[i], other.forms[i]) }
+
     forms.extend(rows.reduced_product(row_at(@forms, at), row_at(other.forms, at)))
   }
 
   for i in forms.size..@size() {
+    invariant forms.size == i
+    invariant every j in 0..i { forms[j] == @modulus.product(@forms[j], other.forms[j]) }
+
     forms.push(@modulus.reduced_product(@forms[i], other.forms[i]))
   }
 
@@ -54,10 +66,17 @@ pub simd fn Residues.times(self, other: Residues) -> Residues {
 
 // Returns the reduced product of the factor with each number.
 inline fn Modulus.reduced_multiples(self, factor: u64, numbers: [u64]) -> List<u64> {
+  proved require factor < @value
+  claim result.size == numbers.size
+  claim every i, n in numbers { result[i] == @product(factor, n) }
+
   var products = List<u64>()
   products.reserve(numbers.size)
   (rows, factors) = (@for_rows(), [factor; lanes])
   for at in 0..numbers.size.round_down(lanes) by lanes {
+    invariant products.size == at
+    invariant every i in 0..at { products[i] == @product(factor, numbers[i]) }
+
     products.extend(rows.reduced_product(factors, row_at(numbers, at)))
   }
 
@@ -67,6 +86,7 @@ inline fn Modulus.reduced_multiples(self, factor: u64, numbers: [u64]) -> List<u
 
 inline fn row_at(words: [u64], at: Int) -> Row {
   require 0 <= at <= words.size - lanes
+  claim every k in 0..lanes { result[k] == words[at + k] }
 
   var row = [u64(0); lanes]
   for k in 0..lanes { row[k] = words[at + k] }
