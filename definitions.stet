@@ -9,3 +9,28 @@ pub spec fn is_gcd(divisor: Int, a: Int, n: Int) -> Bool {
     if a % other == 0 and n % other == 0 { other <= divisor }
   }
 }
+
+// Whether an odd n above 1 passes one round of the Miller-Rabin test.
+pub spec fn is_strong_probable_prime(n: Int, base: Int) -> Bool {
+  require n > 1
+
+  passes_from(n, base, n - 1)
+}
+
+// Halves the exponent until it's odd. Either a power on the way is -1, or the last one is 1.
+pub spec fn passes_from(n: Int, base: Int, exponent: Int) -> Bool {
+  opaque
+
+  require n > 1, exponent > 0
+  decreases exponent
+
+  if exponent % 2 == 1 { return base.power(exponent) % n == 1 }
+  base.power(exponent / 2) % n == n - 1 or passes_from(n, base, exponent / 2)
+}
+
+// Whether an odd n above 1 passes a round for each of the first twelve primes.
+pub spec fn passes_twelve_rounds(n: Int) -> Bool {
+  require n > 1
+
+  every base in [2, 3, 5, 7, 11, 13, 17, 19, 23, 29, 31, 37] { is_strong_probable_prime(n, base) }
+}

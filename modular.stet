@@ -9,14 +9,14 @@
 
 pub module
 
-import ./definitions { is_gcd }
+import ./definitions { is_gcd, is_strong_probable_prime, passes_from, passes_twelve_rounds }
 import ./proofs/halves { high_half, low_half, product_by_halves }
 import ./proofs/remainders {
   divides_remainder, power_by_digit, product_of_remainders, same_factors, same_remainder,
 }
 
 part miller_rabin, power, residues, rows
-part proofs/inverses, proofs/montgomery, proofs/powers
+part proofs/inverses, proofs/montgomery, proofs/powers, proofs/rounds
 
 // A modulus, with the two constants that let its arithmetic do without division.
 pub type Modulus {

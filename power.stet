@@ -42,8 +42,6 @@ inline fn Power.new(modulus: Modulus, factor: u64, base: u64) -> Power {
   claim every bits: u64 {
     result.outcome(modulus, bits)
       == modulus.meaning(factor) * modulus.meaning(base).power(bits) % modulus.value
-  } by {
-    first_outcome(modulus, base, factor, modulus.form_of(1), bits)
   }
 
   one = modulus.form_of(1)
@@ -98,8 +96,36 @@ inline fn Modulus.signed_square(self, x: Signed) -> Signed {
 // A Power for each number in a row.
 type RowPower { square: Row, piles: [Row; 4] }
 
+spec fn RowPower.is_reduced(self, modulus: Modulus) -> Bool {
+  every k in 0..lanes {
+    @square[k] < modulus.value and every pile in 0..4 { @piles[pile][k] < modulus.value }
+  }
+}
+
+spec fn RowPower.outcome(self, modulus: Modulus, k: Int, bits: u64) -> Int {
+  require 0 <= k < lanes
+
+  modulus.outcome(@square[k], @piles[1][k], @piles[2][k], @piles[3][k], bits)
+}
+
 // Starts on factor * base^exponent, for ordinary numbers.
 inline fn RowPower.new(modulus: Modulus, factors: Row, bases: Row) -> RowPower {
+  spec n = modulus.value
+  claim result.is_reduced(modulus)
+  claim every k in 0..lanes {
+    every bits: u64 {
+      result.outcome(modulus, k, bits) == factors[k] % n * Int(bases[k] % n).power(bits) % n
+    }
+  }
+
+  prove every k in 0..lanes {
+    modulus.meaning(modulus.product(modulus.radix_squared, bases[k])) == bases[k] % n
+      and modulus.meaning(modulus.product(modulus.radix_squared, factors[k])) == factors[k] % n
+  } by {
+    meaning_of_conversion(modulus, bases[k])
+    meaning_of_conversion(modulus, factors[k])
+  }
+
   (rows, radix_squared) = (modulus.for_rows(), [modulus.radix_squared; lanes])
   ones = [modulus.form_of(1); lanes]
   RowPower {
@@ -109,6 +135,15 @@ inline fn RowPower.new(modulus: Modulus, factors: Row, bases: Row) -> RowPower {
 }
 
 inline fn RowPower.step(edit self, modulus: RowModulus, bits: u64) {
+  proved require @is_reduced(modulus.single)
+  claim @is_reduced(modulus.single)
+  claim every k in 0..lanes {
+    @outcome(modulus.single, k, bits >> 2) == (old self).outcome(modulus.single, k, bits)
+  } by {
+    spec piles = old @piles
+    step_keeps_outcome(modulus.single, old @square[k], piles[1][k], piles[2][k], piles[3][k], bits)
+  }
+
   forms = @square
   @square = modulus.reduced_square(modulus.reduced_square(forms))
   pile = Int(bits & 3)
@@ -116,6 +151,14 @@ inline fn RowPower.step(edit self, modulus: RowModulus, bits: u64) {
 }
 
 inline fn RowPower.result(self, modulus: RowModulus) -> Row {
+  proved require @is_reduced(modulus.single)
+  claim every k in 0..lanes {
+    result[k] < modulus.single.value
+      and modulus.single.meaning(result[k]) == @outcome(modulus.single, k, 0)
+  } by {
+    last_outcome(modulus.single, @square[k], @piles[1][k], @piles[2][k], @piles[3][k])
+  }
+
   once = modulus.reduced_product(@piles[1], @piles[3])
   twice = modulus.reduced_product(@piles[2], @piles[3])
   modulus.reduced_product(once, modulus.reduced_square(twice))

@@ -34,6 +34,8 @@ spec fn Modulus.pile_after(self, pile: u64, square: u64, is_chosen: Bool) -> u64
 
 proof fn first_outcome(modulus: Modulus, base: u64, factor: u64, one: u64, bits: u64) {
   require modulus.meaning(one) == 1
+
+  about modulus.outcome(base, factor, one, one, bits)
   claim modulus.outcome(base, factor, one, one, bits)
     == modulus.meaning(factor) * modulus.meaning(base).power(bits) % modulus.value
 
