@@ -34,3 +34,22 @@ pub spec fn passes_twelve_rounds(n: Int) -> Bool {
 
   every base in [2, 3, 5, 7, 11, 13, 17, 19, 23, 29, 31, 37] { is_strong_probable_prime(n, base) }
 }
+
+// Whether n is above 1, and nothing between 1 and n divides it.
+pub spec fn is_prime_number(n: Int) -> Bool {
+  opaque
+
+  claim if result { n > 1 }
+
+  n > 1 and every divisor in 2..n { n % divisor != 0 }
+}
+
+// That no composite below 2^64 passes all twelve rounds. Sorenson and Webster (2017) showed it by a
+// long search, which can't be repeated here. So each claim that needs it says so with an `if`.
+pub spec fn twelve_rounds_suffice() -> Bool {
+  opaque
+
+  every n: u64 {
+    if n > 37 and n % 2 == 1 and passes_twelve_rounds(n) { is_prime_number(n) }
+  }
+}

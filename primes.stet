@@ -2,12 +2,30 @@
 
 pub module
 
+import ./definitions { is_prime_number, passes_twelve_rounds, twelve_rounds_suffice }
 import ./modular { Modulus }
+import ./proofs/fermat { prime_passes_twelve_rounds }
 import ./small_primes { has_small_odd_factor, is_small_odd_prime, largest_small_prime }
 import ./trial_division { least_factor }
 
 // Returns whether n is prime. The answer is exact, and involves no chance.
 pub fn is_prime(n: u64) -> Bool {
+  // No prime is called composite.
+  claim if is_prime_number(n) { result }
+
+  // Nothing is called prime unless it is, or the plain twelve-base test says so too.
+  claim if result {
+    is_prime_number(n) or (n > 37 and n % 2 == 1 and passes_twelve_rounds(n))
+  }
+
+  claim if twelve_rounds_suffice() { result == is_prime_number(n) }
+
+  proof {
+    unfold is_prime_number(n)
+    unfold twelve_rounds_suffice()
+    if is_prime_number(n) and n > 37 { prime_passes_twelve_rounds(n) }
+  }
+
   if n < 3 or n % 2 == 0 { return n == 2 }
   if n <= largest_small_prime { return is_small_odd_prime(n) }
   if has_small_odd_factor(n) { return false }
