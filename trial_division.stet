@@ -15,12 +15,14 @@ const offsets: List<F64> = List
   .filter(offset => offset.gcd(wheel) == 1)
   .map(offset => F64(offset))
 
-// From this turn on, divisors are above 2^15. So quotients are below 2^49, and three roundings to
-// 53 bits move one by less than a quarter.
+// From this turn on, quotients are small enough for floats, as over_pair_by_division claims.
 const first_middle: u64 = 15 * wheel
 
-// From here on, two terms of a series give a quotient to within 2^42 * (1155 / 2^22)^4, or 0.03.
+// From here on, two terms of a series are as good as a division.
 const first_series_middle: u64 = 1 << 22
+
+// No u64 has a square root of 2^32.
+const max_middle: u64 = (1 << 32) + half_wheel
 
 const lanes = 8
 
@@ -54,14 +56,40 @@ fn first_factor(n: u64, from: u64, to: u64) -> u64? {
 
 // Whether one of the divisors in the turn with this middle divides n.
 inline fn has_factor_near(n: u64, middle: u64) -> Bool {
-  square = F64(middle) * F64(middle)
+  proved require first_middle <= middle <= max_middle
+
   if middle < first_series_middle {
-    return has_factor_by(n, F64(middle), offset => F64(n) / (square - offset * offset))
+    return has_factor_by(n, F64(middle), offset => over_pair_by_division(F64(n), middle, offset))
   }
 
-  first_term = F64(n) / square
-  slope = first_term / square
-  has_factor_by(n, F64(middle), offset => slope.mul_add(offset * offset, first_term))
+  has_factor_by(n, F64(middle), offset => over_pair_by_series(F64(n), middle, offset))
+}
+
+inline fn over_pair_by_division(n: F64, middle: u64, offset: F64) -> F64 {
+  proved require first_middle <= middle <= max_middle
+  claim gives_quotient(result, n, F64(middle), offset)
+
+  n / (F64(middle) * F64(middle) - offset * offset)
+}
+
+// The divisions don't depend on the offset, so they're done once for a turn.
+inline fn over_pair_by_series(n: F64, middle: u64, offset: F64) -> F64 {
+  proved require first_series_middle <= middle <= max_middle
+  claim gives_quotient(result, n, F64(middle), offset)
+
+  square = F64(middle) * F64(middle)
+  first_term = n / square
+  (first_term / square).mul_add(offset * offset, first_term)
+}
+
+// Whether multiplying by one of a pair gives n over the other, to within 0.4. The offset has either
+// sign. A quotient is below 2^49, so rounding n to a float and rounding it here each move it by at
+// most 1/32, and the nearest whole number is still the right one.
+spec fn gives_quotient(over_pair: F64, n: F64, middle: F64, offset: F64) -> Bool {
+  is_in_range = 1.0 <= n <= 1.85e19 and -F64(half_wheel) <= offset <= F64(half_wheel)
+  (quotient, divisor) = (over_pair * (middle + offset), middle - offset)
+  not is_in_range
+    or (quotient < F64(1 << 49) and quotient.mul_add(divisor, -n).abs() <= 0.4 * divisor)
 }
 
 // Tries the divisors in pairs, one on each side of the middle. `over_pair` gives roughly n over a
