@@ -63,6 +63,7 @@ pub proof fn equal_values_are_equal_residues(a: Residue, b: Residue) {
 
 // Sets up a modulus. This divides, so do it once and keep the result.
 pub fn Modulus.new(value: u64) -> Modulus fails InvalidModulus {
+  claim never panics
   claim succeeds == (value > 1 and value % 2 == 1)
   claim if succeeds { result.value == value }
 
@@ -75,14 +76,24 @@ pub fn Modulus.new(value: u64) -> Modulus fails InvalidModulus {
 
 // Returns the inverse of an odd number, modulo 2^64.
 internal inline fn word_inverse_of(odd: u64) -> u64 {
+  claim if odd % 2 == 1 { odd *% result == 1 }
+
   // The first guess is right in its low 5 bits, and each Newton step doubles that.
   var inverse = (odd *% 3) ^ 2
-  for _ in 0..4 { inverse = inverse *% (2 -% odd *% inverse) }
+  proof if odd % 2 == 1 { first_guess_is_right(odd) }
+  for step in 0..4 {
+    invariant if odd % 2 == 1 { odd * inverse % right_part(step) == 1 }
+
+    proof if odd % 2 == 1 { newton_step(odd, inverse, step) }
+    inverse = inverse *% (2 -% odd *% inverse)
+  }
+
   inverse
 }
 
 // Returns n modulo this modulus. It may be any size.
 pub inline fn Modulus.residue(self, n: u64) -> Residue {
+  claim never panics
   claim result.value() == n % @value and result.modulus == self
 
   Residue { form: @form_of(n), modulus: self }
@@ -90,6 +101,7 @@ pub inline fn Modulus.residue(self, n: u64) -> Residue {
 
 // Returns the ordinary number that this stands for, from 0 up to one less than the modulus.
 pub inline fn Residue.value(self) -> u64 {
+  claim never panics
   claim result < @modulus.value
   claim result == @modulus.meaning(@form)
 
@@ -98,6 +110,7 @@ pub inline fn Residue.value(self) -> u64 {
 
 pub inline fn Residue.plus(self, other: Residue) -> Residue {
   require @modulus.value == other.modulus.value
+  claim never panics
   claim result.value() == (@value() + other.value()) % @modulus.value
   claim result.modulus == @modulus
 
@@ -111,6 +124,7 @@ pub inline fn Residue.plus(self, other: Residue) -> Residue {
 
 pub inline fn Residue.minus(self, other: Residue) -> Residue {
   require @modulus.value == other.modulus.value
+  claim never panics
   claim (result.value() + other.value()) % @modulus.value == @value()
   claim result.modulus == @modulus
 
@@ -121,6 +135,7 @@ pub inline fn Residue.minus(self, other: Residue) -> Residue {
 
 pub inline fn Residue.times(self, other: Residue) -> Residue {
   require @modulus.value == other.modulus.value
+  claim never panics
   claim result.value() == @value() * other.value() % @modulus.value
   claim result.modulus == @modulus and result.form == @modulus.product(@form, other.form)
 
@@ -137,6 +152,8 @@ pub inline fn Residue.times(self, other: Residue) -> Residue {
 
 // Returns this to a power. Anything to the power 0 is 1, even 0.
 pub fn Residue.pow(self, exponent: u64) -> Residue {
+  claim terminates
+  claim never panics
   claim result.value() == Int(@value()).power(exponent) % @modulus.value
   claim result.modulus == @modulus
 
@@ -179,6 +196,8 @@ inline fn Residue.short_pow(self, exponent: u64) -> Residue {
 // Returns the residue whose product with this one is 1. The modulus needn't be prime, but there's
 // no inverse if the two have a common factor.
 pub fn Residue.inverse(self) -> Residue fails NoInverse {
+  claim terminates
+  claim never panics
   claim if succeeds { result.value() * @value() % @modulus.value == 1 }
   claim if succeeds {
     result.modulus == @modulus and is_gcd(1, @value(), @modulus.value)

@@ -10,6 +10,9 @@ import ./trial_division { least_factor }
 
 // Returns whether n is prime. The answer is exact, and involves no chance.
 pub fn is_prime(n: u64) -> Bool {
+  claim never panics
+  claim terminates
+
   // No prime is called composite.
   claim if is_prime_number(n) { result }
 
@@ -36,6 +39,8 @@ pub fn is_prime(n: u64) -> Bool {
 
 // Returns the prime below 2^64 that's closest to n, or the smaller of two that are equally close.
 pub fn nearest_prime(n: u64) -> u64 {
+  claim never panics
+  claim terminates
   claim is_prime(result)
   claim every other: u64 {
     if is_prime(other) { is_as_near(n, result, other) }

@@ -11,6 +11,7 @@ pub Residues is Equal
 
 // Returns each number modulo this modulus. They may be any size.
 pub simd fn Modulus.residues(self, numbers: [u64]) -> Residues {
+  claim never panics
   claim result.size() == numbers.size and result.modulus == self
   claim every i, n in numbers { result.at(i).value() == n % @value }
 
@@ -25,12 +26,14 @@ pub fn Residues.size(self) -> Size { @forms.size }
 
 pub inline fn Residues.at(self, index: Int) -> Residue {
   require 0 <= index < @size()
+  claim never panics
 
   Residue { form: @forms[index], modulus: @modulus }
 }
 
 // Returns the ordinary numbers that these stand for.
 pub simd fn Residues.values(self) -> List<u64> {
+  claim never panics
   claim result.size == @size()
   claim every i, value in result { value == @at(i).value() }
 
@@ -40,6 +43,7 @@ pub simd fn Residues.values(self) -> List<u64> {
 // Multiplies each item by the one at the same index in the other list.
 pub simd fn Residues.times(self, other: Residues) -> Residues {
   require @modulus.value == other.modulus.value, @size() == other.size()
+  claim never panics
   claim result.size() == @size() and result.modulus == @modulus
   claim every i in 0..@size() { result.at(i) == @at(i).times(other.at(i)) }
 

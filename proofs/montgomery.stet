@@ -135,3 +135,50 @@ proof fn same_modulus(a: Modulus, b: Modulus) {
   product_of_remainders(a.word_inverse, b.value * b.word_inverse, radix())
   product_of_remainders(b.word_inverse, a.value * a.word_inverse, radix())
 }
+
+// The power of two that a word's inverse is right for, after this many Newton steps.
+spec fn right_part(steps: Int) -> Int {
+  match steps {
+    0 => 1 << 4
+    1 => 1 << 8
+    2 => 1 << 16
+    3 => 1 << 32
+    else => 1 << 64
+  }
+}
+
+proof fn first_guess_is_right(odd: u64) {
+  require odd % 2 == 1
+
+  spec guess = (odd *% 3) ^ 2
+  claim odd * guess % 16 == 1
+
+  product_of_remainders(odd, guess, 16)
+  prove odd % 16 * (guess % 16) % 16 == 1 by bits
+}
+
+// If odd * inverse is 1 + error, a step makes it 1 - error^2.
+proof fn newton_step(odd: u64, inverse: u64, step: Int) {
+  require 0 <= step < 4, odd * inverse % right_part(step) == 1
+  claim odd * (inverse *% (2 -% odd *% inverse)) % right_part(step + 1) == 1
+
+  spec factor = 2 -% odd *% inverse
+  product_of_remainders(odd, inverse * factor, radix())
+  product_of_remainders(odd * inverse, factor, radix())
+  prove odd *% (inverse *% factor) == (odd *% inverse) *% factor
+  if step == 0 { error_squares(odd *% inverse, 1 << 4, 1 << 56) }
+  if step == 1 { error_squares(odd *% inverse, 1 << 8, 1 << 48) }
+  if step == 2 { error_squares(odd *% inverse, 1 << 16, 1 << 32) }
+  if step == 3 { error_squares(odd *% inverse, 1 << 32, 1) }
+}
+
+proof fn error_squares(product: u64, part: Int, rest: Int) {
+  require part > 1, rest > 0, part * part * rest == radix(), product % part == 1
+  claim (product *% (2 -% product)) % (part * part) == 1
+
+  spec error = product / part
+  spec wraps = (if product > 2 { product } else { 0 }) - product * (2 -% product) / radix()
+  prove product *% (2 -% product) == product * (2 - product) + wraps * radix()
+  prove product * (2 - product) == 1 - error * error * part * part
+  division_is_unique(product *% (2 -% product), part * part, wraps * rest - error * error, 1)
+}
