@@ -53,3 +53,10 @@ pub spec fn twelve_rounds_suffice() -> Bool {
     if n > 37 and n % 2 == 1 and passes_twelve_rounds(n) { is_prime_number(n) }
   }
 }
+
+pub spec fn product_of(factors: [u64]) -> Int {
+  claim result >= 0
+
+  last = factors.last() else return 1
+  product_of(factors[..factors.size - 1]) * last
+}

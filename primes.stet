@@ -2,11 +2,11 @@
 
 pub module
 
-import ./definitions { is_prime_number, passes_twelve_rounds, twelve_rounds_suffice }
+import ./definitions { is_prime_number, passes_twelve_rounds, product_of, twelve_rounds_suffice }
 import ./modular { Modulus }
 import ./proofs/fermat { prime_passes_twelve_rounds }
 import ./small_primes { has_small_odd_factor, is_small_odd_prime, largest_small_prime }
-import ./trial_division { least_factor }
+import ./trial_division { least_factor, missed_a_factor }
 
 // Returns whether n is prime. The answer is exact, and involves no chance.
 pub fn is_prime(n: u64) -> Bool {
@@ -77,10 +77,23 @@ pub spec fn is_as_near(target: Int, a: Int, b: Int) -> Bool {
 // second largest factor, and the product of two 32-bit primes takes longest.
 pub fn prime_factors(n: u64) -> List<u64> {
   require n > 0
+  claim never panics except [missed_a_factor]
+  claim terminates
+  claim product_of(result) == n
+  claim result.is_sorted() and every factor in result { is_prime(factor) }
 
   var factors = List<u64>(), rest = n, divisor: u64 = 2
   while rest > 1 {
-    divisor = if is_prime(rest) { rest } else { least_factor(rest, divisor) }
+    invariant rest > 0 and product_of(factors) * rest == n
+    invariant factors.is_sorted()
+      and every factor in factors { is_prime(factor) and factor <= divisor }
+
+    // The prover can't follow the exact roundings in the search, so its answer is checked.
+    is_last = is_prime(rest)
+    next = if is_last { rest } else { least_factor(rest, divisor) }
+    if next < divisor or not (is_last or is_prime(next)) { missed_a_factor() }
+
+    divisor = next
     factors.push(divisor)
     rest /= divisor
   }

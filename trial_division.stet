@@ -28,6 +28,8 @@ const lanes = 8
 
 // Returns the least prime factor of a composite, which is known to have none below `from`.
 internal simd fn least_factor(composite: u64, from: u64) -> u64 {
+  claim result > 1 and composite % result == 0
+
   if composite % 2 == 0 { return 2 }
   if composite % 3 == 0 { return 3 }
   if first_factor(composite, from, first_middle - half_wheel) is some(factor) { return factor }
@@ -36,16 +38,21 @@ internal simd fn least_factor(composite: u64, from: u64) -> u64 {
   for middle in max(from.round_down(wheel), first_middle)..=last_middle by wheel {
     if has_factor_near(composite, middle) {
       return first_factor(composite, middle - half_wheel, middle + half_wheel)
-        else panic("this turn has a factor")
+        else missed_a_factor()
     }
   }
 
-  panic("a composite has a factor that's no larger than its square root")
+  missed_a_factor()
 }
+
+// Only a bug can lead here, since a composite has a factor that's no larger than its square root.
+internal fn missed_a_factor() -> never { panic("trial division missed a factor") }
 
 // Tries the numbers from about `from` to `to` that are next to a multiple of 6, as every prime
 // above 3 is.
 fn first_factor(n: u64, from: u64, to: u64) -> u64? {
+  claim if result is some(factor) { factor > 1 and n % factor == 0 }
+
   for multiple in max(from.round_down(6), 6)..=to by 6 {
     if n % (multiple - 1) == 0 { return multiple - 1 }
     if n % (multiple + 1) == 0 { return multiple + 1 }
