@@ -60,3 +60,12 @@ pub spec fn product_of(factors: [u64]) -> Int {
   last = factors.last() else return 1
   product_of(factors[..factors.size - 1]) * last
 }
+
+// Whether the powers of the root first come back to 1 at the (p - 1)th.
+pub spec fn is_primitive_root(root: Int, p: Int) -> Bool {
+  opaque
+
+  require p > 1
+
+  root.power(p - 1) % p == 1 and every exponent in 1..p - 1 { root.power(exponent) % p != 1 }
+}

@@ -2,9 +2,12 @@
 
 pub module
 
-import ./definitions { is_prime_number, passes_twelve_rounds, product_of, twelve_rounds_suffice }
-import ./modular { Modulus }
+import ./definitions {
+  is_prime_number, is_primitive_root, passes_twelve_rounds, product_of, twelve_rounds_suffice,
+}
+import ./modular { Modulus, equal_values_are_equal_residues }
 import ./proofs/fermat { prime_passes_twelve_rounds }
+import ./proofs/roots { factors_divide_product, root_is_not_primitive, root_is_primitive }
 import ./small_primes { has_small_odd_factor, is_small_odd_prime, largest_small_prime }
 import ./trial_division { least_factor, missed_a_factor }
 
@@ -110,22 +113,56 @@ NotPrime is Shown {
 // Returns the least number whose powers include every nonzero residue modulo the prime. This has to
 // factor prime - 1, which can take a tenth of a second when the prime is near 2^64.
 pub fn primitive_root(prime: u64) -> u64 fails NotPrime {
+  claim never panics except [missed_a_factor, found_no_root]
+  claim terminates
   claim succeeds == is_prime(prime)
   claim if succeeds { 0 < result < prime }
+  claim if succeeds and twelve_rounds_suffice() { is_primitive_root(result, prime) }
+  claim if succeeds {
+    every smaller in 1..result { not is_primitive_root(smaller, prime) }
+  }
 
   if not is_prime(prime) { fail NotPrime { value: prime } }
   if prime == 2 { return 1 }
 
   modulus = Modulus.new(prime) catch _ { panic("a prime above 2 is odd") }
-  one = modulus.residue(1)
-  var factors = prime_factors(prime - 1)
-  factors.dedup()
-
-  // If a number's powers repeat early, their period divides (prime - 1) / factor for some factor.
+  factors = prime_factors(prime - 1)
+  proof factors_divide_product(factors)
+  proof root_is_not_primitive(1, prime, prime - 1)
   for candidate in 2..prime {
-    base = modulus.residue(candidate)
-    if factors.all(factor => base.pow((prime - 1) / factor) != one) { return candidate }
+    invariant every smaller in 1..candidate { not is_primitive_root(smaller, prime) }
+
+    if not repeats_early(modulus, candidate, factors) {
+      proof if twelve_rounds_suffice() { root_is_primitive(candidate, prime, factors) }
+      return candidate
+    }
   }
 
-  panic("every prime has a primitive root")
+  found_no_root()
+}
+
+fn found_no_root() -> never { panic("every prime has a primitive root") }
+
+// If a number's powers repeat early, their period divides (prime - 1) / factor for some factor.
+inline fn repeats_early(modulus: Modulus, base: u64, factors: [u64]) -> Bool {
+  spec prime = modulus.value
+  proved require base < prime
+    and every factor in factors { factor > 1 and (prime - 1) % factor == 0 }
+  claim if result { not is_primitive_root(base, prime) }
+  claim result or every factor in factors { Int(base).power((prime - 1) / factor) % prime != 1 }
+
+  (residue, one) = (modulus.residue(base), modulus.residue(1))
+  for i, factor in factors {
+    invariant every tried in factors[..i] { Int(base).power((prime - 1) / tried) % prime != 1 }
+
+    if i > 0 and factors[i - 1] == factor { continue }
+    power = residue.pow((modulus.value - 1) / factor)
+    proof equal_values_are_equal_residues(power, one)
+    if power == one {
+      proof root_is_not_primitive(base, prime, factor)
+      return true
+    }
+  }
+
+  false
 }
