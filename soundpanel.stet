@@ -8,8 +8,9 @@
 
 pub module
 
+import ./fractions { Fraction, max_denominator }
+import ./modular { Modulus }
 import ./primes
-import ./whole_floats { product_modulo, rounded_product_u64 }
 
 // A panel has one well for each nonzero residue of its prime.
 pub type Panel { pub readonly prime: u64, pub readonly root: u64 }
@@ -58,29 +59,50 @@ pub fn Panel.well_count(self) -> Size {
 pub simd fn Panel.depths(self) -> List<u64> {
   claim result.size == @prime - 1
 
-  @map_depths(u64(0), depth => rounded_product_u64(depth, 1.0))
+  if not @suits_rows() { return @map_singly(depth => depth) }
+  @map_in_rows(u64(0), depth => u64(depth))
+}
+
+// Rows need an even number of wells, and hold 32-bit numbers.
+inline fn Panel.suits_rows(self) -> Bool { 2 < @prime <= max_denominator }
+
+// Returns what `convert` makes of each well's depth, for a panel of any size.
+inline fn Panel.map_singly<T: Plain>(self, convert: fn(u64) -> T) -> List<T> {
+  claim result.size == @prime - 1
+
+  if @prime == 2 { return [convert(1)] }
+
+  modulus = Modulus.new(@prime) catch _ { panic("a prime above 2 is odd") }
+  root = modulus.residue(@root)
+  var wells = List<T>(), power = root
+  wells.reserve(@well_count())
+  for well in 1..@prime {
+    if (power.value() == 1) != (well == @prime - 1) { panic("the root isn't primitive") }
+    wells.push(convert(power.value()))
+    power = power.times(root)
+  }
+
+  wells
 }
 
 // This many powers are worked out side by side, each from the one a whole row before it.
 const row_size = 32
 
-// Returns what `convert` makes of each well's depth, which it's given as a float.
-inline fn Panel.map_depths<T: Plain>(self, blank: T, convert: fn(F64) -> T) -> List<T> {
+// Does what map_singly does, in vectors.
+inline fn Panel.map_in_rows<T: Plain>(self, blank: T, convert: fn(u32) -> T) -> List<T> {
   claim result.size == @prime - 1
 
-  if @prime == 2 { return [convert(1.0)] }
-
   // Halfway along, a primitive root's power is -1. So the second half is the first, negated.
-  (prime, half) = (F64(@prime), @well_count() / 2)
+  (prime, half) = (u32(@prime), @well_count() / 2)
   var wells = List.filled(@well_count(), blank)
-  var row = first_powers(F64(@root), prime, half), ones = [u64(0); row_size], at = 0
-  step = row[row_size - 1]
+  var row = first_powers(u32(@root), prime, half), ones = [u32(0); row_size], at = 0
+  step = Fraction.new(row[row_size - 1], prime)
   while at + row_size < half {
     for k in 0..row_size { wells[at + k] = convert(row[k]) }
-    for k in 0..row_size { wells[half + at + k] = convert(prime - row[k]) }
+    for k in 0..row_size { wells[half + at + k] = convert(prime -% row[k]) }
     for k in 0..row_size {
-      ones[k] = if row[k] == 1.0 { 1 } else { ones[k] }
-      row[k] = product_modulo(row[k], step, prime)
+      ones[k] = if row[k] == 1 { 1 } else { ones[k] }
+      row[k] = step.remainder(row[k])
     }
 
     at += row_size
@@ -89,20 +111,20 @@ inline fn Panel.map_depths<T: Plain>(self, blank: T, convert: fn(F64) -> T) -> L
   last_row = row
   var has_one = ones.any(flag => flag != 0)
   for k in 0..half - at {
-    (wells[at + k], wells[half + at + k]) = (convert(last_row[k]), convert(prime - last_row[k]))
-    has_one |= last_row[k] == 1.0
+    (wells[at + k], wells[half + at + k]) = (convert(last_row[k]), convert(prime -% last_row[k]))
+    has_one |= last_row[k] == 1
   }
 
   // If powers reach -1 halfway, their period divides the number of wells. If they haven't been 1
   // by then, it's no smaller, so they can't have repeated, or have been 0.
-  if has_one or last_row[half - at - 1] != prime - 1.0 { panic("the root isn't primitive") }
+  if has_one or last_row[half - at - 1] != prime - 1 { panic("the root isn't primitive") }
   wells
 }
 
 // Returns root, root^2 and so on, modulo the prime, until the row is full or has `count` of them.
-inline fn first_powers(root: F64, prime: F64, count: Size) -> [F64; row_size] {
+inline fn first_powers(root: u32, prime: u32, count: Size) -> [u32; row_size] {
   var row = [root; row_size]
-  for k in 1..min(count, row_size) { row[k] = product_modulo(row[k / 2], row[(k - 1) / 2], prime) }
+  for k in 1..min(count, row_size) { row[k] = u32(u64(row[k / 2]) * row[(k - 1) / 2] % prime) }
   row
 }
 
@@ -117,22 +139,23 @@ pub simd fn Panel.cut_depths(self, deepest: u32) -> List<u32> {
   }
 
   wells = @well_count()
-  if i128(wells) * deepest > max_float_scaling {
-    return @map_depths(u32(0), depth => scaled(rounded_product_u64(depth, 1.0), wells, deepest))
-  }
+  if not @suits_rows() { return @map_singly(depth => scaled(depth, wells, deepest)) }
 
-  ratio = cut_ratio(wells, deepest)
-  @map_depths(u32(0), depth => u32(rounded_product_u64(depth, ratio)))
+  scale = Scale.new(deepest, u32(wells))
+  @map_in_rows(u32(0), depth => scale.cut(depth))
 }
 
-// The most that wells * deepest can be for cut_ratio to round every cut as `scaled` does.
-const max_float_scaling = 1 << 48
+// The deepest cut over the number of wells, as a whole number and a fraction.
+type Scale { whole: u32, fraction: Fraction }
 
-// Returns deepest / wells, raised by about 2^-51 of itself so that halves round up. That adds less
-// than deepest / 2^50 to a cut, and one that's short of a half is short by 1 / (2 * wells) or more.
-fn cut_ratio(wells: Size, deepest: u32) -> F64 {
-  F64(deepest) / F64(wells) * (1.0 + 2.0 * F64.epsilon())
+inline fn Scale.new(deepest: u32, wells: u32) -> Scale {
+  require 0 < wells <= max_denominator
+
+  Scale { whole: deepest / wells, fraction: Fraction.new(deepest % wells, wells) }
 }
+
+// Does what `scaled` does, in a way that suits vectors.
+inline fn Scale.cut(self, depth: u32) -> u32 { depth *% @whole +% @fraction.nearest(depth) }
 
 // Returns depth * deepest / wells, to the nearest whole number.
 fn scaled(depth: u64, wells: Size, deepest: u32) -> u32 {

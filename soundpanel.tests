@@ -78,22 +78,24 @@ test "cuts that are exactly halfway round up, in every small panel" {
 }
 
 // These panels have 65,536 wells and 65,538.
-test "cuts agree with the plain version on each side of the limit for floats" {
+test "cuts agree with the plain version where a depth outgrows 16 bits" {
   expect_plain_cuts(Panel.near(each(65_536, 65_538)), 0xffff_ffff)
 }
 
 // The hardest cuts are at a half, or as little short of one as a cut can be.
-test "floats round cuts as the plain version does, right up to their limit" (seed: u64) {
+test "rows round cuts as the plain version does, right up to their limit" (
+  seed: u64,
+  deepest: u32,
+) {
   var rng = random.new(seed)
-  half = (1 << 15) + (rng.next() >> (18 + rng.below(32)))
+  half = max(rng.next() >> (34 + rng.below(30)), 1)
   wells = 2 * half
-  deepest = u32(min(max_float_scaling / wells, 0xffff_ffff))
-  ratio = cut_ratio(Size(wells), deepest)
+  scale = Scale.new(deepest, u32(wells))
 
   // If deepest has an inverse modulo wells, this is it.
   inverse = u64(extended_gcd(Int(deepest), Int(wells)).0.floor_mod(Int(wells)))
   for depth in [half, wells, plain.product(half - 1, inverse, wells), 1 + rng.next() % wells] {
-    expect rounded_product_u64(F64(depth), ratio) == plain.cut(depth, wells, deepest)
+    expect scale.cut(u32(depth)) == plain.cut(depth, wells, deepest)
   }
 }
 
@@ -106,11 +108,18 @@ fn extended_gcd(a: Int, b: Int) -> (Int, Int) {
 
 // The first two reach -1 halfway, but only after they've been 1. The modulus 15 isn't prime.
 test "a root that isn't primitive panics, and doesn't give a wrong panel" {
-  sim.allow_panics(2)
+  sim.allow_panics(3)
   (prime, root): (u64, u64) = each((7, 6), (199, 198), (7, 2), (15, 3))
   panel = Panel { prime, root }
   expect tasks.isolated(() => panel.depths()) fails tasks.StopReport { .. }
   expect tasks.isolated(() => panel.cut_depths(9)) fails tasks.StopReport { .. }
+  expect tasks.isolated(() => panel.map_singly(depth => depth)) fails tasks.StopReport { .. }
+}
+
+// A panel that's too large for rows takes 8 GB, so this sends small ones the same way.
+test "going a well at a time gives the same depths as rows do" {
+  panel = Panel.near(each(1..100))
+  expect panel.map_singly(depth => depth) == panel.depths()
 }
 
 test "scaling doesn't overflow for the largest panel and the deepest cut" {

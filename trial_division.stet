@@ -3,8 +3,6 @@
 // Small divisors are tried one at a time. Larger ones are tried a turn of a wheel at a time, in
 // floating point, since processors have vectors for that and none for dividing integers.
 
-import ./whole_floats { rounded_product }
-
 // A prime above 11 has no factor in common with this, which leaves 480 divisors to try in a turn.
 const wheel: u32 = 2 * 3 * 5 * 7 * 11
 const half_wheel = wheel / 2
@@ -122,3 +120,9 @@ inline fn has_factor_by(n: u64, middle: F64, over_pair: fn(F64) -> F64) -> Bool 
   for k in 0..lanes { any |= found[k] }
   any != 0
 }
+
+// Floats from here to 2^53 are exactly the whole numbers, so adding this rounds a smaller one.
+const rounder = 4_503_599_627_370_496.0  // 2^52
+
+// Returns the whole number that's nearest to a * b, which has to be from 0 to 2^52.
+inline fn rounded_product(a: F64, b: F64) -> F64 { a.mul_add(b, rounder) - rounder }
