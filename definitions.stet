@@ -69,3 +69,12 @@ pub spec fn is_primitive_root(root: Int, p: Int) -> Bool {
 
   root.power(p - 1) % p == 1 and every exponent in 1..p - 1 { root.power(exponent) % p != 1 }
 }
+
+// Whether each nonzero residue is in the list exactly once, and nothing else is.
+pub spec fn has_each_residue_once(numbers: [u64], p: Int) -> Bool {
+  (every n in numbers { 0 < n < p })
+    and numbers.all_distinct(n => Int(n))
+    and every residue in 1..p {
+      any n in numbers { n == residue }
+    }
+}

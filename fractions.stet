@@ -7,17 +7,24 @@ internal const max_denominator = (1 << 31) - 1
 
 internal type Fraction { pub readonly numerator: u32, pub readonly denominator: u32, places: u32 }
   where numerator < denominator <= max_denominator
+  claim @places == @numerator * (1 << 32) / @denominator
 
 // Sets up a fraction below 1. This divides, so do it once and keep the result.
 internal inline fn Fraction.new(numerator: u32, denominator: u32) -> Fraction {
   require numerator < denominator <= max_denominator
+  claim result.numerator == numerator and result.denominator == denominator
 
   Fraction { numerator, denominator, places: u32((u64(numerator) << 32) / denominator) }
 }
 
 // Returns n * numerator % denominator.
 internal inline fn Fraction.remainder(self, n: u32) -> u32 {
-  rest = n *% @numerator -% @rough_quotient(n) *% @denominator
+  claim result == n * @numerator % @denominator
+
+  guess = u32.wrap((u64(n) * u64(@places)) >> 32)
+  rest = n *% @numerator -% guess *% @denominator
+  proof guess_is_close(self, n, 0, guess)
+  prove rest == n * @numerator - guess * @denominator
 
   // If the rest is right already, subtracting wraps it around to a larger number.
   min(rest, rest -% @denominator)
@@ -25,9 +32,41 @@ internal inline fn Fraction.remainder(self, n: u32) -> u32 {
 
 // Returns n * numerator / denominator to the nearest whole number, with halves going up.
 internal inline fn Fraction.nearest(self, n: u32) -> u32 {
+  claim if n <= @denominator { result == (n * @numerator + @denominator / 2) / @denominator }
+
   guess = u32.wrap((u64(n) * u64(@places) + (1 << 31)) >> 32)
   rest = n *% @numerator +% @denominator / 2 -% guess *% @denominator
+  proof if n <= @denominator {
+    guess_is_close(self, n, 1 << 31, guess)
+    prove rest == n * @numerator + @denominator / 2 - guess * @denominator
+  }
+
   if rest < @denominator { guess } else { guess +% 1 }
 }
 
-inline fn Fraction.rough_quotient(self, n: u32) -> u32 { u32.wrap((u64(n) * u64(@places)) >> 32) }
+// The guess has nothing added for rounding down, or a half for rounding to the nearest.
+proof fn guess_is_close(fraction: Fraction, n: u32, added: Int, guess: Int) {
+  spec denominator = fraction.denominator
+  spec exact = n * fraction.numerator + (if added == 0 { 0 } else { denominator / 2 })
+  spec rest = exact - guess * denominator
+
+  require added == 0 or (added == 1 << 31 and n <= denominator)
+  require guess == (n * fraction.places + added) / (1 << 32)
+
+  claim 0 <= rest < 2 * denominator
+  claim exact / denominator == if rest < denominator { guess } else { guess + 1 }
+  claim exact % denominator == if rest < denominator { rest } else { rest - denominator }
+
+  spec lost = fraction.numerator * (1 << 32) % denominator
+  spec dropped = (n * fraction.places + added) % (1 << 32)
+  prove (n * fraction.numerator - guess * denominator) * (1 << 32) + added * denominator
+    == n * lost + dropped * denominator
+  prove 0 <= n * lost <= 0xffff_ffff * denominator
+  prove 0 <= dropped * denominator <= 0xffff_ffff * denominator
+  prove 0 <= rest < 2 * denominator
+  if rest < denominator {
+    division_is_unique(exact, denominator, guess, rest)
+  } else {
+    division_is_unique(exact, denominator, guess + 1, rest - denominator)
+  }
+}

@@ -141,7 +141,7 @@ pub fn primitive_root(prime: u64) -> u64 fails NotPrime {
   found_no_root()
 }
 
-fn found_no_root() -> never { panic("every prime has a primitive root") }
+internal fn found_no_root() -> never { panic("every prime has a primitive root") }
 
 // If a number's powers repeat early, their period divides (prime - 1) / factor for some factor.
 inline fn repeats_early(modulus: Modulus, base: u64, factors: [u64]) -> Bool {

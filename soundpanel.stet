@@ -8,13 +8,21 @@
 
 pub module
 
+import ./definitions {
+  has_each_residue_once, is_prime_number, is_primitive_root, twelve_rounds_suffice,
+}
 import ./fractions { Fraction, max_denominator }
 import ./modular { Modulus }
 import ./primes
+import ./proofs/orbits { first_power, power_modulo, powers_multiply }
+import ./trial_division { missed_a_factor }
+
+part proofs/wells
 
 // A panel has one well for each nonzero residue of its prime.
 pub type Panel { pub readonly prime: u64, pub readonly root: u64 }
   where 0 < root < prime and prime - 1 <= Size.max_items()
+  claim @prime == 2 or @prime % 2 == 1
 
 pub Panel is Equal
 
@@ -33,6 +41,8 @@ InvalidWellCount is Shown {
 // Returns the panel whose number of wells is closest to this one, or the smaller of two that are
 // equally close. It takes no memory until you ask for its depths.
 pub fn Panel.near(wells: Int) -> Panel fails InvalidWellCount {
+  claim never panics except [primes.found_no_root, missed_a_factor]
+  claim terminates
   claim succeeds == (wells >= 1 and primes.nearest_prime(u64(wells) + 1) - 1 <= Size.max_items())
   claim if succeeds { primes.is_prime(result.prime) }
   claim if succeeds {
@@ -41,12 +51,22 @@ pub fn Panel.near(wells: Int) -> Panel fails InvalidWellCount {
     }
   }
 
+  claim if succeeds and twelve_rounds_suffice() { result.is_sound() }
+
   if wells < 1 { fail :too_few }
   prime = primes.nearest_prime(u64(wells) + 1)
   if prime - 1 > Size.max_items() { fail :too_many }
   root = primes.primitive_root(prime) catch _ { panic("the nearest prime is prime") }
   Panel { prime, root }
 }
+
+// Whether its prime really is one, and its root is primitive.
+pub spec fn Panel.is_sound(self) -> Bool {
+  is_prime_number(@prime) and is_primitive_root(@root, @prime)
+}
+
+// A well's depth before scaling. The first well is number 0.
+spec fn Panel.depth(self, well: Int) -> u64 { u64(power_modulo(@root, well + 1, @prime)) }
 
 pub fn Panel.well_count(self) -> Size {
   claim result == @prime - 1
@@ -57,10 +77,27 @@ pub fn Panel.well_count(self) -> Size {
 // Returns the wells' depths before scaling: root, root^2, root^3 and so on, modulo the prime. Each
 // number from 1 to prime - 1 is there exactly once. The list takes 8 bytes for each well.
 pub simd fn Panel.depths(self) -> List<u64> {
+  claim never panics except [root_is_not_primitive]
+  claim terminates
   claim result.size == @prime - 1
+  claim every well, depth in result { depth == Int(@root).power(well + 1) % @prime }
+  claim has_each_residue_once(result, @prime)
 
-  if not @suits_rows() { return @map_singly(depth => depth) }
-  @map_in_rows(u64(0), depth => u64(depth))
+  depths = if @suits_rows() {
+    @map_in_rows(u64(0), depth => u64(depth))
+  } else {
+    @map_singly(depth => depth)
+  }
+
+  proof orbits.powers_are_the_residues(depths, @root, @prime)
+  depths
+}
+
+// The checks that lead here are proved to pass for every sound panel.
+fn root_is_not_primitive(_panel: Panel) -> never {
+  proved require not _panel.is_sound()
+
+  panic("the root isn't primitive")
 }
 
 // Rows need an even number of wells, and hold 32-bit numbers.
@@ -68,17 +105,30 @@ inline fn Panel.suits_rows(self) -> Bool { 2 < @prime <= max_denominator }
 
 // Returns what `convert` makes of each well's depth, for a panel of any size.
 inline fn Panel.map_singly<T: Plain>(self, convert: fn(u64) -> T) -> List<T> {
-  claim result.size == @prime - 1
+  claim result.size == @prime - 1 and is_primitive_root(@root, @prime)
+  claim every well in 0..result.size { identical(result[well], convert(@depth(well))) }
 
+  proof first_power(@root, @prime)
+  proof unfold is_primitive_root(@root, @prime)
   if @prime == 2 { return [convert(1)] }
 
   modulus = Modulus.new(@prime) catch _ { panic("a prime above 2 is odd") }
   root = modulus.residue(@root)
   var wells = List<T>(), power = root
   wells.reserve(@well_count())
-  for well in 1..@prime {
-    if (power.value() == 1) != (well == @prime - 1) { panic("the root isn't primitive") }
-    wells.push(convert(power.value()))
+  for well in 0..@well_count() {
+    invariant power.modulus == modulus and power.value() == @depth(well) and wells.size == well
+    invariant every done in 0..well { identical(wells[done], convert(@depth(done))) }
+    invariant every exponent in 1..=well {
+      (Int(@root).power(exponent) % @prime == 1) == (exponent == @prime - 1)
+    }
+
+    // The powers come back to 1 at the last well, and no sooner.
+    depth = power.value()
+    if (depth == 1) != (well == @well_count() - 1) { root_is_not_primitive(self) }
+
+    wells.push(convert(depth))
+    proof powers_multiply(@root, well + 1, 1, @prime)
     power = power.times(root)
   }
 
@@ -88,43 +138,109 @@ inline fn Panel.map_singly<T: Plain>(self, convert: fn(u64) -> T) -> List<T> {
 // This many powers are worked out side by side, each from the one a whole row before it.
 const row_size = 32
 
+type Row = [u32; row_size]
+
 // Does what map_singly does, in vectors.
 inline fn Panel.map_in_rows<T: Plain>(self, blank: T, convert: fn(u32) -> T) -> List<T> {
-  claim result.size == @prime - 1
+  proved require @suits_rows()
+  claim result.size == @prime - 1 and is_primitive_root(@root, @prime)
+  claim every well in 0..result.size { identical(result[well], convert(u32(@depth(well)))) }
 
   // Halfway along, a primitive root's power is -1. So the second half is the first, negated.
   (prime, half) = (u32(@prime), @well_count() / 2)
   var wells = List.filled(@well_count(), blank)
-  var row = first_powers(u32(@root), prime, half), ones = [u32(0); row_size], at = 0
+  var row = @first_powers(half), ones = [u32(0); row_size], at = 0
   step = Fraction.new(row[row_size - 1], prime)
   while at + row_size < half {
-    for k in 0..row_size { wells[at + k] = convert(row[k]) }
-    for k in 0..row_size { wells[half + at + k] = convert(prime -% row[k]) }
-    for k in 0..row_size {
-      ones[k] = if row[k] == 1 { 1 } else { ones[k] }
-      row[k] = step.remainder(row[k])
+    invariant 0 <= at < half and wells.size == 2 * half
+    invariant every k in 0..min(half, row_size) { row[k] == @depth(at + k) }
+    invariant every well in 0..at {
+      identical(wells[well], convert(u32(@depth(well))))
+        and identical(wells[half + well], convert(prime -% u32(@depth(well))))
     }
 
+    invariant is_clear(ones) == @has_no_one(at)
+
+    for k in 0..row_size { wells[at + k] = convert(row[k]) }
+    for k in 0..row_size { wells[half + at + k] = convert(prime -% row[k]) }
+    ones = flag_ones(ones, row)
+    proof row_has_no_one(self, row, at)
+    row = @next_row(row, step, proof_only(at))
     at += row_size
   }
 
   last_row = row
   var has_one = ones.any(flag => flag != 0)
   for k in 0..half - at {
+    invariant has_one == not @has_no_one(at + k) and wells.size == 2 * half
+    invariant every well in 0..at + k {
+      identical(wells[well], convert(u32(@depth(well))))
+        and identical(wells[half + well], convert(prime -% u32(@depth(well))))
+    }
+
     (wells[at + k], wells[half + at + k]) = (convert(last_row[k]), convert(prime -% last_row[k]))
     has_one |= last_row[k] == 1
   }
 
   // If powers reach -1 halfway, their period divides the number of wells. If they haven't been 1
   // by then, it's no smaller, so they can't have repeated, or have been 0.
-  if has_one or last_row[half - at - 1] != prime - 1 { panic("the root isn't primitive") }
+  proof half_decides(self)
+  if has_one or last_row[half - at - 1] != prime - 1 { root_is_not_primitive(self) }
+
+  prove every well in half..2 * half { identical(wells[well], convert(u32(@depth(well)))) } by {
+    prove u32(@depth(well)) == prime -% u32(@depth(well - half))
+  }
+
   wells
 }
 
-// Returns root, root^2 and so on, modulo the prime, until the row is full or has `count` of them.
-inline fn first_powers(root: u32, prime: u32, count: Size) -> [u32; row_size] {
-  var row = [root; row_size]
-  for k in 1..min(count, row_size) { row[k] = u32(u64(row[k / 2]) * row[(k - 1) / 2] % prime) }
+// Moves each depth in a row on by a row's worth of wells.
+inline fn Panel.next_row(self, row: Row, step: Fraction, at: ProofOnly<Int>) -> Row {
+  proved require at >= 0 and every k in 0..row_size { row[k] == @depth(at + k) }
+  proved require step.numerator == @depth(row_size - 1) and step.denominator == @prime
+  claim every k in 0..row_size { result[k] == @depth(at + row_size + k) }
+
+  var next = row
+  for k in 0..row_size {
+    invariant every i in 0..k { next[i] == @depth(at + row_size + i) }
+
+    proof powers_multiply(@root, at + k + 1, row_size, @prime)
+    next[k] = step.remainder(row[k])
+  }
+
+  next
+}
+
+// Raises the flag in each place where the row has a 1.
+inline fn flag_ones(flags: Row, row: Row) -> Row {
+  claim every k in 0..row_size { (result[k] == 0) == (flags[k] == 0 and row[k] != 1) }
+
+  var raised = flags
+  for k in 0..row_size {
+    invariant every i in 0..k { (raised[i] == 0) == (flags[i] == 0 and row[i] != 1) }
+
+    raised[k] = if row[k] == 1 { 1 } else { flags[k] }
+  }
+
+  raised
+}
+
+// Returns the first wells' depths, until the row is full or has `count` of them.
+inline fn Panel.first_powers(self, count: Size) -> Row {
+  proved require @suits_rows()
+  claim every k in 0..row_size { result[k] < @prime }
+  claim every k in 0..min(count, row_size) { result[k] == @depth(k) }
+
+  proof first_power(@root, @prime)
+  var row = [u32(@root); row_size]
+  for k in 1..min(count, row_size) {
+    invariant every i in 0..row_size { row[i] < @prime }
+    invariant every i in 0..k { row[i] == @depth(i) }
+
+    proof powers_multiply(@root, k / 2 + 1, (k - 1) / 2 + 1, @prime)
+    row[k] = u32(u64(row[k / 2]) * row[(k - 1) / 2] % @prime)
+  }
+
   row
 }
 

@@ -1,0 +1,47 @@
+// Why the first half of a panel's wells is enough to check its root, and to give the second half.
+
+part of soundpanel
+
+spec fn is_clear(flags: Row) -> Bool {
+  every k in 0..row_size { flags[k] == 0 }
+}
+
+// Whether none of the first `count` wells has a depth of 1.
+spec fn Panel.has_no_one(self, count: Int) -> Bool {
+  every well in 0..count { @depth(well) != 1 }
+}
+
+proof fn row_has_no_one(panel: Panel, row: Row, at: Int) {
+  require at >= 0, every k in 0..row_size { row[k] == panel.depth(at + k) }
+  claim panel.has_no_one(at + row_size)
+    == (panel.has_no_one(at) and every k in 0..row_size { row[k] != 1 })
+
+  prove every well in at..at + row_size { panel.depth(well) == row[well - at] }
+}
+
+proof fn half_decides(panel: Panel) {
+  spec (root, prime, half) = (panel.root, panel.prime, panel.prime / 2)
+  spec turns = panel.has_no_one(half) and panel.depth(half - 1) == prime - 1
+
+  require prime > 2
+
+  claim if panel.is_sound() { turns }
+  claim if turns { is_primitive_root(root, prime) }
+  claim if turns {
+    every well in half..2 * half { panel.depth(well) == prime - panel.depth(well - half) }
+  }
+
+  prove every exponent in 1..=half {
+    power_modulo(root, exponent, prime) == panel.depth(exponent - 1)
+  }
+
+  if panel.is_sound() { orbits.primitive_root_turns(root, prime) }
+  if turns {
+    orbits.turning_root_is_primitive(root, prime)
+    prove every well in half..2 * half {
+      panel.depth(well) == prime - panel.depth(well - half)
+    } by {
+      orbits.second_half_is_negated(root, well - half + 1, prime)
+    }
+  }
+}
