@@ -248,13 +248,24 @@ inline fn Panel.first_powers(self, count: Size) -> Row {
 // proportion. The unit is yours, such as millimeters or 32nds of an inch. Each depth is rounded to
 // the nearest unit, with halves going up, so a coarse unit can make wells equal or 0.
 pub simd fn Panel.cut_depths(self, deepest: u32) -> List<u32> {
+  claim never panics except [root_is_not_primitive]
+  claim terminates
   claim result.size == @well_count()
-  tested claim every cut in result { cut <= deepest }
-  tested claim every well, depth in @depths() {
+  claim every cut in result { cut <= deepest }
+  claim every well, depth in @depths() {
     is_within_half(result[well], depth * deepest, @well_count())
   }
 
+  claim every well, depth in @depths() { result[well] == nearest(depth * deepest, @well_count()) }
+
   wells = @well_count()
+  prove every well in 0..wells {
+    spec exact = @depth(well) * deepest
+    nearest(exact, wells) <= deepest and is_within_half(nearest(exact, wells), exact, wells)
+  } by {
+    nearest_is_within_half(@depth(well), wells, deepest)
+  }
+
   if not @suits_rows() { return @map_singly(depth => scaled(depth, wells, deepest)) }
 
   scale = Scale.new(deepest, u32(wells))
@@ -264,22 +275,45 @@ pub simd fn Panel.cut_depths(self, deepest: u32) -> List<u32> {
 // The deepest cut over the number of wells, as a whole number and a fraction.
 type Scale { whole: u32, fraction: Fraction }
 
+spec fn Scale.deepest(self) -> Int { @whole * @fraction.denominator + @fraction.numerator }
+
 inline fn Scale.new(deepest: u32, wells: u32) -> Scale {
   require 0 < wells <= max_denominator
+  claim result.fraction.denominator == wells and result.deepest() == deepest
 
   Scale { whole: deepest / wells, fraction: Fraction.new(deepest % wells, wells) }
 }
 
 // Does what `scaled` does, in a way that suits vectors.
-inline fn Scale.cut(self, depth: u32) -> u32 { depth *% @whole +% @fraction.nearest(depth) }
+inline fn Scale.cut(self, depth: u32) -> u32 {
+  spec wells = @fraction.denominator
+  claim if depth <= wells and @deepest() <= u32.max_value() {
+    result == nearest(depth * @deepest(), wells)
+  }
+
+  proof if depth <= wells {
+    whole_part_is_exact(depth, wells, @whole, @fraction.numerator)
+    nearest_is_within_half(depth, wells, @deepest())
+  }
+
+  depth *% @whole +% @fraction.nearest(depth)
+}
 
 // Returns depth * deepest / wells, to the nearest whole number.
 fn scaled(depth: u64, wells: Size, deepest: u32) -> u32 {
-  require 0 < depth <= wells
+  require depth <= wells, wells > 0
   claim result <= deepest
   claim is_within_half(result, depth * deepest, wells)
+  claim result == nearest(depth * deepest, wells)
 
   u32((2 * i128(depth) * deepest + wells) / (2 * wells))
+}
+
+// The whole number that's nearest to numerator / denominator, with halves going up.
+pub spec fn nearest(numerator: Int, denominator: Int) -> Int {
+  require denominator > 0
+
+  (2 * numerator + denominator) / (2 * denominator)
 }
 
 // Whether n is no more than a half away from numerator / denominator.
