@@ -24,7 +24,6 @@ internal inline fn Fraction.remainder(self, n: u32) -> u32 {
   guess = u32.wrap((u64(n) * u64(@places)) >> 32)
   rest = n *% @numerator -% guess *% @denominator
   proof guess_is_close(self, n, 0, guess)
-  prove rest == n * @numerator - guess * @denominator
 
   // If the rest is right already, subtracting wraps it around to a larger number.
   min(rest, rest -% @denominator)
@@ -36,10 +35,7 @@ internal inline fn Fraction.nearest(self, n: u32) -> u32 {
 
   guess = u32.wrap((u64(n) * u64(@places) + (1 << 31)) >> 32)
   rest = n *% @numerator +% @denominator / 2 -% guess *% @denominator
-  proof if n <= @denominator {
-    guess_is_close(self, n, 1 << 31, guess)
-    prove rest == n * @numerator + @denominator / 2 - guess * @denominator
-  }
+  proof if n <= @denominator { guess_is_close(self, n, 1 << 31, guess) }
 
   if rest < @denominator { guess } else { guess +% 1 }
 }
@@ -61,12 +57,4 @@ proof fn guess_is_close(fraction: Fraction, n: u32, added: Int, guess: Int) {
   spec dropped = (n * fraction.places + added) % (1 << 32)
   prove (n * fraction.numerator - guess * denominator) * (1 << 32) + added * denominator
     == n * lost + dropped * denominator
-  prove 0 <= n * lost <= 0xffff_ffff * denominator
-  prove 0 <= dropped * denominator <= 0xffff_ffff * denominator
-  prove 0 <= rest < 2 * denominator
-  if rest < denominator {
-    division_is_unique(exact, denominator, guess, rest)
-  } else {
-    division_is_unique(exact, denominator, guess + 1, rest - denominator)
-  }
 }

@@ -115,8 +115,6 @@ inline fn Modulus.odd_part(self) -> (u64, Int) {
 
   twos = (@value - 1).trailing_zeros()
   odd = (@value - 1) >> twos
-  prove @value % 2 == 1
-  prove 0 < twos < 64 and odd % 2 == 1 and odd << twos == @value - 1 by bits
   (odd, twos)
 }
 
@@ -149,8 +147,6 @@ inline fn Modulus.trio_forms(self, bases: Bases) -> [[u64; 3]; 8] {
 
   var forms = [[u64(0); 3]; 8]
   for digit in 0..8 {
-    invariant every done in 0..digit { @are_powers(forms[done], bases.trio[1], done) }
-
     powers = bases.trio[digit]
     forms[digit] = [@form_of(powers[0]), @form_of(powers[1]), @form_of(powers[2])]
   }

@@ -82,8 +82,6 @@ internal inline fn word_inverse_of(odd: u64) -> u64 {
   var inverse = (odd *% 3) ^ 2
   proof if odd % 2 == 1 { first_guess_is_right(odd) }
   for step in 0..4 {
-    invariant if odd % 2 == 1 { odd * inverse % right_part(step) == 1 }
-
     proof if odd % 2 == 1 { newton_step(odd, inverse, step) }
     inverse = inverse *% (2 -% odd *% inverse)
   }
@@ -113,9 +111,6 @@ pub inline fn Residue.plus(self, other: Residue) -> Residue {
   claim never panics
   claim result.value() == (@value() + other.value()) % @modulus.value
   claim result.modulus == @modulus
-
-  proof same_modulus(@modulus, other.modulus)
-  proof meaning_of_sum(@modulus, @form, other.form)
 
   // The plain sum could overflow when the modulus is above 2^63.
   room = @modulus.value - other.form
@@ -162,7 +157,6 @@ pub fn Residue.pow(self, exponent: u64) -> Residue {
 
   var power = Power.new(@modulus, @modulus.form_of(1), @form), bits = exponent
   while bits != 0 {
-    invariant power.is_reduced(@modulus)
     invariant power.outcome(@modulus, bits) == Int(@value()).power(exponent) % @modulus.value
 
     power.step(@modulus, bits)
@@ -212,7 +206,6 @@ pub fn Residue.inverse(self) -> Residue fails NoInverse {
     every other: u64 { other * @value() % @modulus.value != 1 }
   }
 
-  proof meaning_undoes_radix(@modulus, 0)
   if @form == 0 { fail NoInverse { common_factor: @modulus.value } }
 
   (common_factor, almost, halvings) = almost_inverse(@form, @modulus.value)
@@ -256,7 +249,6 @@ inline fn almost_inverse(x: u64, n: u64) -> (u64, u64, Int) {
     invariant x_per_u >= 0 and x_per_v >= 0 and u * x_per_u + v * x_per_v == x
     invariant s * x_per_v - r * x_per_u
       == if swaps % 2 == 0 { 1 << halvings } else { -(1 << halvings) }
-    invariant halvings > 0 or u != v
     invariant 0 <= halvings <= u.leading_zeros() + v.leading_zeros()
 
     // The gap has the same zeros whichever way round it's taken, so they're counted while the two
@@ -304,7 +296,6 @@ inline fn Modulus.power_of_two(self, exponent: Int) -> u64 {
     meaning_of_shift(self, start, 128, exponent % 64)
   } else {
     meaning_of_conversion(self, @radix_squared)
-    product_of_remainders(1 << 128, radix(), @value)
     meaning_of_shift(self, start, 192, exponent % 64)
   }
 

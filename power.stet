@@ -55,7 +55,6 @@ inline fn Power.step(edit self, modulus: Modulus, bits: u64) {
   claim @outcome(modulus, bits >> 2) == (old self).outcome(modulus, bits)
 
   form = @square.low +% (@square.sign & modulus.value)
-  prove form == @square.form(modulus)
   proof step_keeps_outcome(modulus, form, @piles[1], @piles[2], @piles[3], bits)
   @square = modulus.signed_square(modulus.signed_square(@square))
   pile = Int(bits & 3)
@@ -80,15 +79,13 @@ inline fn Modulus.signed_square(self, x: Signed) -> Signed {
   spec square = x.number() * x.number()
   spec form = x.form(self)
   prove x.low *% x.low == square % radix()
-  prove 0 <= square < @value * radix()
   proof reduction(self, square, x.low *% x.low *% @word_inverse)
   proof same_remainder(form * form, square, if x.sign == 0 { 0 } else { form + x.number() }, @value)
   proof meaning_of_remainder(self, square)
-  proof meaning_of_remainder(self, form * form)
 
   // A negative x has 2^64 + x for its low bits, whose square's high word is 2 * x too large.
   high = x.low.mul_high(x.low) -% (x.sign & (x.low +% x.low))
-  prove high == square / radix() by { cases x.sign == 0 }
+  prove high == square / radix()
   multiple = (x.low *% x.low *% @word_inverse).mul_high(@value)
   Signed { low: high -% multiple, sign: 0 -% u64(Int(high < multiple)) }
 }

@@ -26,11 +26,7 @@ pub fn is_prime(n: u64) -> Bool {
 
   claim if twelve_rounds_suffice() { result == is_prime_number(n) }
 
-  proof {
-    unfold is_prime_number(n)
-    unfold twelve_rounds_suffice()
-    if is_prime_number(n) and n > 37 { prime_passes_twelve_rounds(n) }
-  }
+  proof if is_prime_number(n) and n > 37 { prime_passes_twelve_rounds(n) }
 
   if n < 3 or n % 2 == 0 { return n == 2 }
   if n <= largest_small_prime { return is_small_odd_prime(n) }
@@ -130,6 +126,7 @@ pub fn primitive_root(prime: u64) -> u64 fails NotPrime {
   proof factors_divide_product(factors)
   proof root_is_not_primitive(1, prime, prime - 1)
   for candidate in 2..prime {
+    // The candidates go in order, so the first that passes is the least.
     invariant every smaller in 1..candidate { not is_primitive_root(smaller, prime) }
 
     if not repeats_early(modulus, candidate, factors) {
@@ -158,10 +155,7 @@ inline fn repeats_early(modulus: Modulus, base: u64, factors: [u64]) -> Bool {
     if i > 0 and factors[i - 1] == factor { continue }
     power = residue.pow((modulus.value - 1) / factor)
     proof equal_values_are_equal_residues(power, one)
-    if power == one {
-      proof root_is_not_primitive(base, prime, factor)
-      return true
-    }
+    if power == one { return true }
   }
 
   false

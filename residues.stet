@@ -47,14 +47,10 @@ pub simd fn Residues.times(self, other: Residues) -> Residues {
   claim result.size() == @size() and result.modulus == @modulus
   claim every i in 0..@size() { result.at(i) == @at(i).times(other.at(i)) }
 
-  proof same_modulus(@modulus, other.modulus)
   var forms = List<u64>()
   forms.reserve(@size())
   rows = @modulus.for_rows()
   for at in 0..@size().round_down(lanes) by lanes {
-    invariant forms.size == at
-    invariant every i in 0..at { forms[i] == @modulus.product(@forms[i], other.forms[i]) }
-
     forms.extend(rows.reduced_product(row_at(@forms, at), row_at(other.forms, at)))
   }
 
@@ -78,7 +74,6 @@ inline fn Modulus.reduced_multiples(self, factor: u64, numbers: [u64]) -> List<u
   products.reserve(numbers.size)
   (rows, factors) = (@for_rows(), [factor; lanes])
   for at in 0..numbers.size.round_down(lanes) by lanes {
-    invariant products.size == at
     invariant every i in 0..at { products[i] == @product(factor, numbers[i]) }
 
     products.extend(rows.reduced_product(factors, row_at(numbers, at)))

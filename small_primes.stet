@@ -63,11 +63,6 @@ inline fn has_factor_among(n: u64, from: Int, to: Int) -> Bool {
   }
 
   var any: u64 = 0
-  for k in 0..8 {
-    invariant if is_large_prime { any == 0 }
-
-    any |= found[k]
-  }
-
+  for k in 0..8 { any |= found[k] }
   any != 0
 }

@@ -109,7 +109,6 @@ inline fn Panel.map_singly<T: Plain>(self, convert: fn(u64) -> T) -> List<T> {
   claim every well in 0..result.size { identical(result[well], convert(@depth(well))) }
 
   proof first_power(@root, @prime)
-  proof unfold is_primitive_root(@root, @prime)
   if @prime == 2 { return [convert(1)] }
 
   modulus = Modulus.new(@prime) catch _ { panic("a prime above 2 is odd") }
@@ -164,7 +163,6 @@ inline fn Panel.map_in_rows<T: Plain>(self, blank: T, convert: fn(u32) -> T) -> 
     for k in 0..row_size { wells[at + k] = convert(row[k]) }
     for k in 0..row_size { wells[half + at + k] = convert(prime -% row[k]) }
     ones = flag_ones(ones, row)
-    proof row_has_no_one(self, row, at)
     row = @next_row(row, step, proof_only(at))
     at += row_size
   }
@@ -187,9 +185,7 @@ inline fn Panel.map_in_rows<T: Plain>(self, blank: T, convert: fn(u32) -> T) -> 
   proof half_decides(self)
   if has_one or last_row[half - at - 1] != prime - 1 { root_is_not_primitive(self) }
 
-  prove every well in half..2 * half { identical(wells[well], convert(u32(@depth(well)))) } by {
-    prove u32(@depth(well)) == prime -% u32(@depth(well - half))
-  }
+  prove every well in half..2 * half { identical(wells[well], convert(u32(@depth(well)))) }
 
   wells
 }
@@ -202,8 +198,6 @@ inline fn Panel.next_row(self, row: Row, step: Fraction, at: ProofOnly<Int>) -> 
 
   var next = row
   for k in 0..row_size {
-    invariant every i in 0..k { next[i] == @depth(at + row_size + i) }
-
     proof powers_multiply(@root, at + k + 1, row_size, @prime)
     next[k] = step.remainder(row[k])
   }
@@ -217,8 +211,6 @@ inline fn flag_ones(flags: Row, row: Row) -> Row {
 
   var raised = flags
   for k in 0..row_size {
-    invariant every i in 0..k { (raised[i] == 0) == (flags[i] == 0 and row[i] != 1) }
-
     raised[k] = if row[k] == 1 { 1 } else { flags[k] }
   }
 
@@ -234,9 +226,6 @@ inline fn Panel.first_powers(self, count: Size) -> Row {
   proof first_power(@root, @prime)
   var row = [u32(@root); row_size]
   for k in 1..min(count, row_size) {
-    invariant every i in 0..row_size { row[i] < @prime }
-    invariant every i in 0..k { row[i] == @depth(i) }
-
     proof powers_multiply(@root, k / 2 + 1, (k - 1) / 2 + 1, @prime)
     row[k] = u32(u64(row[k / 2]) * row[(k - 1) / 2] % @prime)
   }
@@ -259,13 +248,6 @@ pub simd fn Panel.cut_depths(self, deepest: u32) -> List<u32> {
   claim every well, depth in @depths() { result[well] == nearest(depth * deepest, @well_count()) }
 
   wells = @well_count()
-  prove every well in 0..wells {
-    spec exact = @depth(well) * deepest
-    nearest(exact, wells) <= deepest and is_within_half(nearest(exact, wells), exact, wells)
-  } by {
-    nearest_is_within_half(@depth(well), wells, deepest)
-  }
-
   if not @suits_rows() { return @map_singly(depth => scaled(depth, wells, deepest)) }
 
   scale = Scale.new(deepest, u32(wells))

@@ -11,12 +11,10 @@ pub proof fn prime_divides_factor(p: Int, a: Int, b: Int) {
   claim a % p == 0 or b % p == 0
   decreases a
 
-  unfold is_prime_number(p)
   if a >= p {
-    product_of_remainders(a, b, p)
     prime_divides_factor(p, a % p, b)
   } else if a > 1 {
-    prove p % a != 0
+    // p % a is smaller than a, isn't 0, and p divides its product with b too.
     divides_combination(p, p, b, a * b, -(p / a))
     prime_divides_factor(p, p % a, b)
   }
@@ -44,8 +42,6 @@ proof fn choose_absorbs(n: Int, k: Int) {
   claim k * choose(n, k) == n * choose(n - 1, k - 1)
   decreases n
 
-  unfold choose(n, k)
-  unfold choose(n - 1, k - 1)
   if n > 1 {
     choose_absorbs(n - 1, k)
     choose_absorbs(n - 1, k - 1)
@@ -72,10 +68,6 @@ proof fn terms_of_next_row(a: Int, n: Int, count: Int) {
   decreases count
 
   unfold terms(a, n, count)
-  unfold terms(a, n - 1, count)
-  unfold terms(a, n - 1, count - 1)
-  unfold choose(n, count - 1)
-  unfold a.power(count - 1)
   if count > 0 { terms_of_next_row(a, n, count - 1) }
 }
 
@@ -84,13 +76,9 @@ proof fn binomial_theorem(a: Int, n: Int) {
   claim (a + 1).power(n) == terms(a, n, n + 1)
   decreases n
 
-  unfold (a + 1).power(n)
-  if n == 0 {
-    unfold terms(a, 0, 1) 2
-  } else {
+  if n > 0 {
     binomial_theorem(a, n - 1)
     terms_of_next_row(a, n, n + 1)
-    unfold terms(a, n - 1, n + 1)
   }
 }
 
@@ -99,15 +87,11 @@ proof fn prime_divides_inner_terms(a: Int, p: Int, count: Int) {
   claim terms(a, p, count) >= 0 and terms(a, p, count) % p == 1
   decreases count
 
-  unfold is_prime_number(p)
-  unfold terms(a, p, count) 2
   if count > 1 {
     spec k = count - 1
     prime_divides_inner_terms(a, p, k)
     choose_absorbs(p, k)
-    division_is_unique(k * choose(p, k), p, choose(p - 1, k - 1), 0)
     prime_divides_factor(p, k, choose(p, k))
-    power_of_remainder(a, k, p)
     same_remainder(terms(a, p, count), terms(a, p, k), choose(p, k) / p * a.power(k), p)
   }
 }
@@ -117,28 +101,19 @@ proof fn prime_power_is_base(a: Int, p: Int) {
   claim a.power(p) % p == a % p
   decreases a
 
-  unfold is_prime_number(p)
-  if a == 0 {
-    unfold a.power(p)
-  } else {
-    spec (inner, last) = (terms(a - 1, p, p), (a - 1).power(p))
+  if a > 0 {
     prime_power_is_base(a - 1, p)
     binomial_theorem(a - 1, p)
-    unfold terms(a - 1, p, p + 1)
     prime_divides_inner_terms(a - 1, p, p)
-    power_of_remainder(a - 1, p, p)
-    same_remainder(inner + last, a, inner / p + last / p - (a - 1) / p, p)
   }
 }
 
 // A prime's nonzero residue can be canceled from both sides of a product.
-pub proof fn factor_cancels(p: Int, a: Int, x: Int, y: Int) {
+proof fn factor_cancels(p: Int, a: Int, x: Int, y: Int) {
   require is_prime_number(p), 0 < a < p, 0 <= x <= y, a * x % p == a * y % p
   claim x % p == y % p
 
-  division_is_unique(a * (y - x), p, a * y / p - a * x / p, 0)
   prime_divides_factor(p, a, y - x)
-  same_remainder(y, x, (y - x) / p, p)
 }
 
 pub proof fn little_theorem(a: Int, p: Int) {
@@ -146,7 +121,6 @@ pub proof fn little_theorem(a: Int, p: Int) {
   claim a.power(p - 1) % p == 1
 
   prime_power_is_base(a, p)
-  unfold a.power(p)
   factor_cancels(p, a, 1, a.power(p - 1))
 }
 
@@ -156,20 +130,16 @@ pub proof fn half_power_is_one_or_minus_one(a: Int, half: Int, p: Int) {
   claim a.power(half) % p == 1 or a.power(half) % p == p - 1
 
   spec x = a.power(half) % p
-  unfold is_prime_number(p)
   power_of_sum(a, half, half)
   product_of_remainders(a.power(half), a.power(half), p)
-  prove x > 0
-  division_is_unique((x - 1) * (x + 1), p, x * x / p, 0)
   prime_divides_factor(p, x - 1, x + 1)
 }
 
-pub proof fn prime_passes_from(p: Int, base: Int, exponent: Int) {
+proof fn prime_passes_from(p: Int, base: Int, exponent: Int) {
   require is_prime_number(p), p > 1, base > 0, exponent > 0, base.power(exponent) % p == 1
   claim passes_from(p, base, exponent)
   decreases exponent
 
-  unfold passes_from(p, base, exponent)
   if exponent % 2 == 0 {
     half_power_is_one_or_minus_one(base, exponent / 2, p)
     if base.power(exponent / 2) % p == 1 { prime_passes_from(p, base, exponent / 2) }

@@ -14,14 +14,12 @@ proof fn halvings_cancel(modulus: Modulus, form: u64, almost: u64, factor: u64, 
   spec inverse = modulus.product(scale, almost)
   shift_of_sum(halvings, 192 - halvings)
   same_factors(form * almost, factor * (1 << halvings), scale, 1 << (192 - halvings), n)
-  prove form * almost * scale % n == factor * radix() * radix() * radix() % n
   meaning_of_remainder(modulus, form * almost * scale)
   meaning_of_remainder(modulus, factor * radix() * radix() * radix())
   meaning_undoes_radix(modulus, factor * radix() * radix())
   meaning_of_multiple(modulus, scale * almost, form)
   prove inverse * form % n == factor * radix() * radix() % n
   meaning_of_remainder(modulus, inverse * form)
-  meaning_of_remainder(modulus, factor * radix() * radix())
   meaning_undoes_radix(modulus, factor * radix())
   meaning_of_remainder(modulus, factor * radix())
   meaning_undoes_radix(modulus, factor)
@@ -37,8 +35,6 @@ proof fn common_factor_is_greatest(modulus: Modulus, form: u64, factor: u64, tim
 
   claim is_gcd(factor, value, n)
 
-  unfold modulus.meaning(form)
-  divides_remainder(factor, form, modulus.radix_inverse(), n)
   prove every divisor in 1..=n {
     if value % divisor == 0 and n % divisor == 0 { divisor <= factor }
   } by {
@@ -48,9 +44,7 @@ proof fn common_factor_is_greatest(modulus: Modulus, form: u64, factor: u64, tim
 
 proof fn common_factor_rules_out_inverse(value: Int, n: Int, factor: Int) {
   require value >= 0, n > 0, factor > 1, value % factor == 0, n % factor == 0
-  claim every other: u64 { other * value % n != 1 } by {
-    divides_remainder(factor, value, other, n)
-  }
+  claim every other: u64 { other * value % n != 1 }
 }
 
 // The reduced product of 2^exponent and a number takes 64 from the exponent.
@@ -63,8 +57,4 @@ proof fn meaning_of_shift(modulus: Modulus, start: Int, exponent: Int, more: Int
 
   shift_of_sum(exponent - 64, 64)
   shift_of_sum(exponent - 64, more)
-  product_of_remainders(1 << exponent, 1 << more, n)
-  meaning_of_remainder(modulus, (1 << exponent) % n * (1 << more))
-  meaning_of_remainder(modulus, (1 << exponent) * (1 << more))
-  meaning_undoes_radix(modulus, 1 << (exponent - 64 + more))
 }

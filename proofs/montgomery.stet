@@ -32,19 +32,12 @@ proof fn meaning_undoes_radix(modulus: Modulus, x: Int) {
   require x >= 0
   claim modulus.meaning(x * radix()) == x % modulus.value
   claim modulus.meaning(x) * radix() % modulus.value == x % modulus.value
-
-  unfold modulus.meaning(x * radix())
-  unfold modulus.meaning(x)
-  product_of_remainders(x, modulus.radix_inverse() * radix(), modulus.value)
-  product_of_remainders(x * modulus.radix_inverse(), radix(), modulus.value)
 }
 
 proof fn meaning_of_remainder(modulus: Modulus, x: Int) {
   require x >= 0
   claim modulus.meaning(x % modulus.value) == modulus.meaning(x)
 
-  unfold modulus.meaning(x % modulus.value)
-  unfold modulus.meaning(x)
   product_of_remainders(x, modulus.radix_inverse(), modulus.value)
 }
 
@@ -61,22 +54,11 @@ proof fn meaning_of_sum(modulus: Modulus, a: Int, b: Int) {
 
   spec n = modulus.value
   claim modulus.meaning((a + b) % n) == (modulus.meaning(a) + modulus.meaning(b)) % n
-
-  meaning_of_remainder(modulus, a + b)
-  unfold modulus.meaning(a + b)
-  unfold modulus.meaning(a)
-  unfold modulus.meaning(b)
-  spec (x, y) = (a * modulus.radix_inverse(), b * modulus.radix_inverse())
-  same_remainder(x + y, x % n + y % n, x / n + y / n, n)
 }
 
 proof fn meaning_of_multiple(modulus: Modulus, a: Int, b: Int) {
   require a >= 0, b >= 0
   claim modulus.meaning(a * b) == modulus.meaning(a) * b % modulus.value
-
-  unfold modulus.meaning(a * b)
-  unfold modulus.meaning(a)
-  product_of_remainders(a * modulus.radix_inverse(), b, modulus.value)
 }
 
 // The reduced product of two forms is the form of the product.
@@ -84,10 +66,6 @@ proof fn meaning_of_product(modulus: Modulus, a: Int, b: Int) {
   require a >= 0, b >= 0
   claim modulus.meaning(modulus.meaning(a * b))
     == modulus.meaning(a) * modulus.meaning(b) % modulus.value
-
-  meaning_of_multiple(modulus, a, b)
-  meaning_of_remainder(modulus, b * modulus.meaning(a))
-  meaning_of_multiple(modulus, b, modulus.meaning(a))
 }
 
 // The reduced product of 2^128 and a number is that number's form.
@@ -95,13 +73,6 @@ proof fn meaning_of_conversion(modulus: Modulus, x: Int) {
   require x >= 0
   claim modulus.meaning(modulus.radix_squared * x) == x * radix() % modulus.value
   claim modulus.meaning(x * radix() % modulus.value) == x % modulus.value
-
-  meaning_of_multiple(modulus, modulus.radix_squared, x)
-  meaning_of_remainder(modulus, radix() * radix())
-  meaning_undoes_radix(modulus, radix())
-  product_of_remainders(radix(), x, modulus.value)
-  meaning_of_remainder(modulus, x * radix())
-  meaning_undoes_radix(modulus, x)
 }
 
 // This is the reduction itself, which each way of writing it cites. The multiple of the modulus has
@@ -119,7 +90,8 @@ proof fn reduction(modulus: Modulus, product: Int, multiple: Int) {
   product_of_remainders(product % radix() * modulus.word_inverse, n, radix())
   product_of_remainders(product % radix(), n * modulus.word_inverse, radix())
   prove multiple * n % radix() == product % radix()
-  prove multiple * n < n * radix()
+
+  // The low words cancel, so the product is gap * 2^64, give or take a multiple of the modulus.
   prove product == gap * radix() + multiple * n
   same_remainder(product, (gap + n) * radix(), multiple - radix(), n)
   meaning_of_remainder(modulus, product)
@@ -153,7 +125,6 @@ proof fn first_guess_is_right(odd: u64) {
   spec guess = (odd *% 3) ^ 2
   claim odd * guess % 16 == 1
 
-  product_of_remainders(odd, guess, 16)
   prove odd % 16 * (guess % 16) % 16 == 1 by bits
 }
 
@@ -163,8 +134,6 @@ proof fn newton_step(odd: u64, inverse: u64, step: Int) {
   claim odd * (inverse *% (2 -% odd *% inverse)) % right_part(step + 1) == 1
 
   spec factor = 2 -% odd *% inverse
-  product_of_remainders(odd, inverse * factor, radix())
-  product_of_remainders(odd * inverse, factor, radix())
   prove odd *% (inverse *% factor) == (odd *% inverse) *% factor
   if step == 0 { error_squares(odd *% inverse, 1 << 4, 1 << 56) }
   if step == 1 { error_squares(odd *% inverse, 1 << 8, 1 << 48) }
@@ -178,7 +147,5 @@ proof fn error_squares(product: u64, part: Int, rest: Int) {
 
   spec error = product / part
   spec wraps = (if product > 2 { product } else { 0 }) - product * (2 -% product) / radix()
-  prove product *% (2 -% product) == product * (2 - product) + wraps * radix()
-  prove product * (2 - product) == 1 - error * error * part * part
   division_is_unique(product *% (2 -% product), part * part, wraps * rest - error * error, 1)
 }

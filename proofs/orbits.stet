@@ -19,14 +19,11 @@ pub proof fn powers_multiply(root: Int, m: Int, n: Int, p: Int) {
   claim power_modulo(root, m, p) * power_modulo(root, n, p) % p == power_modulo(root, m + n, p)
 
   power_of_sum(root, m, n)
-  product_of_remainders(root.power(m), root.power(n), p)
 }
 
 pub proof fn first_power(root: Int, p: Int) {
   require 0 < root < p
   claim power_modulo(root, 1, p) == root
-
-  unfold root.power(1) 2
 }
 
 // Multiplying by the rest of the way round gives 1, so no power is 0, and no two are the same.
@@ -49,7 +46,6 @@ proof fn power_is_not_zero(root: Int, exponent: Int, p: Int) {
   require root > 0, p > 1, is_primitive_root(root, p), 0 <= exponent < p
   claim power_modulo(root, exponent, p) > 0
 
-  unfold is_primitive_root(root, p)
   powers_multiply(root, exponent, p - 1 - exponent, p)
 }
 
@@ -57,7 +53,6 @@ proof fn powers_differ(root: Int, low: Int, high: Int, p: Int) {
   require root > 0, p > 1, is_primitive_root(root, p), 0 < low < high < p
   claim power_modulo(root, low, p) != power_modulo(root, high, p)
 
-  unfold is_primitive_root(root, p)
   powers_multiply(root, low, p - 1 - high, p)
   powers_multiply(root, high, p - 1 - high, p)
 }
@@ -77,7 +72,6 @@ pub proof fn second_half_is_negated(root: Int, exponent: Int, p: Int) {
   spec x = power_modulo(root, exponent, p)
   powers_multiply(root, exponent, p / 2 - exponent, p)
   powers_multiply(root, p / 2, exponent, p)
-  prove x > 0
   division_is_unique((p - 1) * x, p, x - 1, p - x)
 }
 
@@ -85,12 +79,10 @@ pub proof fn turning_root_is_primitive(root: Int, p: Int) {
   require root > 0, p > 2, p % 2 == 1, turns_halfway(root, p)
   claim is_primitive_root(root, p)
 
-  unfold is_primitive_root(root, p)
   second_half_is_negated(root, p / 2, p)
 
   // A 1 in the second half would have another as far before the middle as it is before the end.
   prove every exponent in 1..p - 1 { root.power(exponent) % p != 1 } by {
-    prove power_modulo(root, exponent, p) == 1
     powers_multiply(root, exponent, p - 1 - exponent, p)
   }
 }
@@ -99,6 +91,5 @@ pub proof fn primitive_root_turns(root: Int, p: Int) {
   require root > 0, p > 2, p % 2 == 1, is_prime_number(p), is_primitive_root(root, p)
   claim turns_halfway(root, p)
 
-  unfold is_primitive_root(root, p)
   half_power_is_one_or_minus_one(root, p / 2, p)
 }

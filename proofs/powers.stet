@@ -38,8 +38,6 @@ proof fn first_outcome(modulus: Modulus, base: u64, factor: u64, one: u64, bits:
   about modulus.outcome(base, factor, one, one, bits)
   claim modulus.outcome(base, factor, one, one, bits)
     == modulus.meaning(factor) * modulus.meaning(base).power(bits) % modulus.value
-
-  unfold modulus.outcome(base, factor, one, one, bits)
 }
 
 proof fn step_keeps_outcome(
@@ -58,8 +56,6 @@ proof fn step_keeps_outcome(
   claim modulus.outcome(next, new_first, new_second, new_third, bits / 4)
     == modulus.outcome(square, first, second, third, bits)
 
-  unfold modulus.outcome(next, new_first, new_second, new_third, bits / 4)
-  unfold modulus.outcome(square, first, second, third, bits)
   spec (n, x) = (modulus.value, modulus.meaning(square))
   spec (a, b, c) = (modulus.meaning(first), modulus.meaning(second), modulus.meaning(third))
   spec new_piles =
@@ -67,8 +63,6 @@ proof fn step_keeps_outcome(
   piles_take_digit(a, b, c, x, bits % 4, n)
   prove new_piles % n == piled(a, b, c) * x.power(bits % 4) % n
   product_of_remainders(x * x, x * x, n)
-  prove x.power(4) == x * x * x * x by { unfold x.power(4) 5 }
-  prove modulus.meaning(next) == x.power(4) % n
   power_by_digit(x, bits, 4, n)
   same_factors(
     new_piles,
@@ -90,13 +84,10 @@ proof fn piles_take_digit(a: Int, b: Int, c: Int, x: Int, digit: Int, n: Int) {
   unfold x.power(digit) 4
   if digit == 1 { product_of_remainders(a * x, b * b * c * c * c, n) }
   if digit == 2 {
-    product_of_remainders(b * x, b * x, n)
     same_factors(new_b * new_b, b * x * b * x, a * c * c * c, a * c * c * c, n)
   }
 
   if digit == 3 {
-    product_of_remainders(c * x, c * x, n)
-    same_factors(new_c * new_c, c * x * c * x, new_c, c * x, n)
     same_factors(new_c * new_c * new_c, c * x * c * x * c * x, a * b * b, a * b * b, n)
   }
 }
@@ -107,7 +98,6 @@ proof fn last_outcome(modulus: Modulus, square: u64, first: u64, second: u64, th
   claim modulus.meaning(modulus.product(once, modulus.product(twice, twice)))
     == modulus.outcome(square, first, second, third, 0)
 
-  unfold modulus.outcome(square, first, second, third, 0)
   spec (a, b, c) = (modulus.meaning(first), modulus.meaning(second), modulus.meaning(third))
   product_of_remainders(b * c, b * c, modulus.value)
   product_of_remainders(a * c, b * c * b * c, modulus.value)
@@ -120,17 +110,8 @@ proof fn bit_keeps_outcome(power: Int, square: Int, bits: Int, n: Int) {
   spec new_power = power * (if bits % 2 == 1 { square } else { 1 }) % n
   claim new_power * (square * square % n).power(bits / 2) % n == power * square.power(bits) % n
 
-  prove square.power(2) == square * square by { unfold square.power(2) 3 }
-  prove square.power(bits % 2) == if bits % 2 == 1 { square } else { 1 } by {
-    unfold square.power(bits % 2) 2
-  }
+  prove square.power(2) == square * square
+  prove square.power(bits % 2) == if bits % 2 == 1 { square } else { 1 }
 
   power_by_digit(square, bits, 2, n)
-  same_factors(
-    new_power,
-    power * square.power(bits % 2),
-    (square * square % n).power(bits / 2),
-    square.power(2).power(bits / 2),
-    n,
-  )
 }

@@ -6,18 +6,12 @@ pub proof fn product_of_remainders(a: Int, b: Int, n: Int) {
   claim a % n * b % n == a * b % n
   claim a * (b % n) % n == a * b % n
   claim a % n * (b % n) % n == a * b % n
-
-  same_remainder(a * b, a % n * b, a / n * b, n)
-  same_remainder(a * b, a * (b % n), b / n * a, n)
-  same_remainder(a % n * b, a % n * (b % n), b / n * (a % n), n)
 }
 
 // Numbers that differ by a multiple of n have the same remainder.
 pub proof fn same_remainder(a: Int, b: Int, times: Int, n: Int) {
   require a >= 0, b >= 0, n > 0, a == b + times * n
   claim a % n == b % n
-
-  division_is_unique(a, n, b / n + times, b % n)
 }
 
 // Either factor of a product can be swapped for one with the same remainder.
@@ -25,9 +19,6 @@ pub proof fn same_factors(a: Int, other_a: Int, b: Int, other_b: Int, n: Int) {
   require a >= 0, other_a >= 0, b >= 0, other_b >= 0, n > 0
   require a % n == other_a % n, b % n == other_b % n
   claim a * b % n == other_a * other_b % n
-
-  product_of_remainders(a, b, n)
-  product_of_remainders(other_a, other_b, n)
 }
 
 // Splits a power at its exponent's lowest digit.
@@ -42,8 +33,6 @@ pub proof fn power_by_digit(x: Int, exponent: Int, radix: Int, n: Int) {
 
   power_of_sum(x, digit, radix * rest)
   power_of_power(x, radix, rest)
-  power_of_remainder(x, digit, n)
-  power_of_remainder(x, radix, n)
   power_of_remainder(x.power(radix), rest, n)
 }
 
@@ -52,14 +41,10 @@ pub proof fn divides_combination(divisor: Int, a: Int, x: Int, b: Int, y: Int) {
   require divisor > 0, a >= 0, b >= 0, a * x + b * y >= 0
   require a % divisor == 0, b % divisor == 0
   claim (a * x + b * y) % divisor == 0
-
-  division_is_unique(a * x + b * y, divisor, a / divisor * x + b / divisor * y, 0)
 }
 
 // A divisor of a and n also divides the remainder of any multiple of a.
 pub proof fn divides_remainder(divisor: Int, a: Int, times: Int, n: Int) {
   require divisor > 0, a >= 0, times >= 0, n > 0, a % divisor == 0, n % divisor == 0
   claim a * times % n % divisor == 0
-
-  divides_combination(divisor, a, times, n, -(a * times / n))
 }

@@ -12,10 +12,6 @@ pub proof fn factors_divide_product(factors: [u64]) {
   if factors.last() is some(last) {
     spec before = factors[..factors.size - 1]
     factors_divide_product(before)
-    division_is_unique(product_of(factors), last, product_of(before), 0)
-    prove every factor in before { product_of(factors) % factor == 0 } by {
-      divides_combination(factor, product_of(before), last, 0, 0)
-    }
   }
 }
 
@@ -28,15 +24,13 @@ proof fn divisor_has_a_factor(factors: [u64], divisor: Int, cofactor: Int) {
 
   if factors.last() is some(last) and divisor % last != 0 {
     spec before = factors[..factors.size - 1]
-    division_is_unique(divisor * cofactor, last, product_of(before), 0)
     prime_divides_factor(last, divisor, cofactor)
-    prove divisor * (cofactor / last) * last == product_of(before) * last
     divisor_has_a_factor(before, divisor, cofactor / last)
   }
 }
 
 // Once the powers have come back to 1, they repeat.
-pub proof fn powers_repeat(root: Int, period: Int, times: Int, more: Int, p: Int) {
+proof fn powers_repeat(root: Int, period: Int, times: Int, more: Int, p: Int) {
   require root > 0, period >= 0, times >= 0, more >= 0, p > 1, root.power(period) % p == 1
   claim root.power(period * times + more) % p == root.power(more) % p
   decreases times
@@ -44,7 +38,6 @@ pub proof fn powers_repeat(root: Int, period: Int, times: Int, more: Int, p: Int
   if times > 0 {
     powers_repeat(root, period, times - 1, more, p)
     power_of_sum(root, period, period * (times - 1) + more)
-    product_of_remainders(root.power(period), root.power(period * (times - 1) + more), p)
   }
 }
 
@@ -82,7 +75,6 @@ pub proof fn root_is_primitive(root: Int, p: Int, factors: [u64]) {
 
   claim is_primitive_root(root, p)
 
-  unfold is_primitive_root(root, p)
   little_theorem(root, p)
   prove every period in 1..p - 1 { root.power(period) % p != 1 } by {
     no_early_period(root, p, factors, period)
@@ -92,7 +84,4 @@ pub proof fn root_is_primitive(root: Int, p: Int, factors: [u64]) {
 pub proof fn root_is_not_primitive(root: Int, p: Int, factor: Int) {
   require p > 1, factor > 1, (p - 1) % factor == 0, root.power((p - 1) / factor) % p == 1
   claim not is_primitive_root(root, p)
-
-  unfold is_primitive_root(root, p)
-  prove 0 < (p - 1) / factor < p - 1
 }

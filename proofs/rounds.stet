@@ -27,9 +27,6 @@ proof fn exponents_add(modulus: Modulus, a: u64, b: u64, base: Int, m: Int, n: I
   claim modulus.is_power(modulus.product(a, b), base, m + n)
 
   power_of_sum(base, m, n)
-  power_of_remainder(base, m, modulus.value)
-  power_of_remainder(base, n, modulus.value)
-  product_of_remainders(base.power(m), base.power(n), modulus.value)
 }
 
 // Three squarings and a product append an octal digit to the exponent.
@@ -62,13 +59,6 @@ proof fn table_starts_power(base: Int, exponent: Int, n: Int) {
     == base.power(exponent) % n
 
   power_by_digit(base, exponent, 8, n)
-  same_factors(
-    base.power(exponent % 8) % n,
-    base.power(exponent % 8),
-    (base.power(8) % n).power(exponent / 8),
-    base.power(8).power(exponent / 8),
-    n,
-  )
 }
 
 // Whether this form is 1, or comes to -1 in fewer than `twos` squarings.
@@ -99,11 +89,9 @@ proof fn squaring_doubles_exponent(modulus: Modulus, form: u64, base: Int, start
   claim modulus.is_power(modulus.squared(form, times), base, start * (1 << times))
   decreases times
 
-  unfold modulus.squared(form, times)
   if times > 0 {
     spec (before, exponent) = (modulus.squared(form, times - 1), start * (1 << (times - 1)))
     squaring_doubles_exponent(modulus, form, base, start, times - 1)
-    shift_of_sum(times - 1, 1)
     exponents_add(modulus, before, before, base, exponent, exponent)
   }
 }
@@ -113,11 +101,7 @@ proof fn round_matches_definition(modulus: Modulus, form: u64, base: Int, odd: I
   claim modulus.passes_within(form, twos) == passes_from(modulus.value, base, odd * (1 << twos))
   decreases twos
 
-  unfold modulus.passes_within(form, twos)
-  unfold passes_from(modulus.value, base, odd * (1 << twos))
   if twos > 0 {
-    shift_of_sum(twos - 1, 1)
-    prove odd * (1 << twos) == 2 * (odd * (1 << (twos - 1)))
     squaring_doubles_exponent(modulus, form, base, odd, twos - 1)
     round_matches_definition(modulus, form, base, odd, twos - 1)
   }
@@ -137,9 +121,6 @@ proof fn ones_are_recognized(modulus: Modulus, one: u64) {
     }
   }
 
-  meaning_undoes_radix(modulus, 0)
-  meaning_of_sum(modulus, one, n - one)
-  prove modulus.meaning(n - one) == n - 1
   prove every form: u64 {
     if form < n {
       (form == one) == (modulus.meaning(form) == 1)

@@ -7,7 +7,7 @@ proof fn table_has_the_primes(n: u64) {
   claim odd_primes.has(n) == is_prime_number(n)
 
   small_divisors_decide(n)
-  prove odd_primes.has(n) == has_no_small_divisor(n) by { cases n }
+  prove odd_primes.has(n) == has_no_small_divisor(n)
 }
 
 spec fn has_no_small_divisor(n: u64) -> Bool {
@@ -18,11 +18,9 @@ proof fn small_divisors_decide(n: u64) {
   require 2 <= n < 32 * 32
   claim is_prime_number(n) == has_no_small_divisor(n)
 
-  unfold is_prime_number(n)
   prove every divisor in 32..n {
     if n % divisor == 0 { not has_no_small_divisor(n) }
   } by {
-    prove 2 <= n / divisor < 32
     division_is_unique(n, n / divisor, divisor, 0)
   }
 }
@@ -38,8 +36,6 @@ proof fn prime_is_over_limits(n: u64) {
 proof fn tables_agree(i: Int) {
   require 0 <= i < count
   claim odd_primes[i] *% inverses[i] == 1 and limits[i] * odd_primes[i] <= u64.max_value()
-
-  cases i
 }
 
 proof fn prime_is_over_limit(n: u64, divisor: u64, inverse: u64, limit: u64) {

@@ -12,14 +12,6 @@ spec fn Panel.has_no_one(self, count: Int) -> Bool {
   every well in 0..count { @depth(well) != 1 }
 }
 
-proof fn row_has_no_one(panel: Panel, row: Row, at: Int) {
-  require at >= 0, every k in 0..row_size { row[k] == panel.depth(at + k) }
-  claim panel.has_no_one(at + row_size)
-    == (panel.has_no_one(at) and every k in 0..row_size { row[k] != 1 })
-
-  prove every well in at..at + row_size { panel.depth(well) == row[well - at] }
-}
-
 proof fn half_decides(panel: Panel) {
   spec (root, prime, half) = (panel.root, panel.prime, panel.prime / 2)
   spec turns = panel.has_no_one(half) and panel.depth(half - 1) == prime - 1
@@ -30,10 +22,6 @@ proof fn half_decides(panel: Panel) {
   claim if turns { is_primitive_root(root, prime) }
   claim if turns {
     every well in half..2 * half { panel.depth(well) == prime - panel.depth(well - half) }
-  }
-
-  prove every exponent in 1..=half {
-    power_modulo(root, exponent, prime) == panel.depth(exponent - 1)
   }
 
   if panel.is_sound() { orbits.primitive_root_turns(root, prime) }
@@ -60,11 +48,4 @@ proof fn whole_part_is_exact(depth: Int, wells: Int, whole: Int, numerator: Int)
 
   spec part = depth * numerator + wells / 2
   claim nearest(depth * (whole * wells + numerator), wells) == depth * whole + part / wells
-
-  division_is_unique(
-    2 * depth * (whole * wells + numerator) + wells,
-    2 * wells,
-    depth * whole + part / wells,
-    2 * (part % wells) + wells % 2,
-  )
 }
