@@ -78,21 +78,35 @@ These are from one core of a Xeon with AVX-512. To get your own, run `stet build
 
 bench/load.stet is a longer run that mixes all of those with lists, over 1,000 moduli. It takes 1.9 s, or 2.7 s with only AVX2. It needs 120 MB, nearly all of it for the depths and cuts of its largest panel.
 
-Lists, primality tests, factors and panels use vector instructions, and the last two use fused multiply-add. A development build or a processor without those gives the same answers, but much more slowly.
+Lists, primality tests, factors and panels use vector instructions, and factors use fused multiply-add. A development build or a processor without those gives the same answers, but much more slowly. A panel of 2^31 wells or more is worked out without vectors, and takes nearly three times as long for each well.
 
 ## What's proved, and what isn't
 
-**Proved,** for every call that returns. It isn't proved that no call panics.
-- A modulus is accepted exactly when it's odd and above 1.
-- `nearest_prime` and `Panel.near` choose the closest prime, and the smaller one in a tie, and `primitive_root` refuses exactly the numbers that aren't prime. Here "prime" means what `is_prime` says, and that is only tested.
-- A panel has one depth fewer than its prime, and a cut for each depth.
-- A `Residues` has as many items as the list or lists that it was made from.
+The claims are at the top of each function, and the mathematics that they name is in definitions.stet. The lemmas are in proofs/. All of this is about the tuned code that you run.
 
-**Checked on every call.** `depths()` and `cut_depths()` panic unless the powers reach -1 at the middle well without having been 1. The second half is the first negated, so if the multiplication is right, each nonzero residue is there exactly once.
+**Proved,** for every input.
+- A modulus is accepted exactly when it's odd and above 1.
+- Conversions, sums, differences, products and powers give what exact arithmetic and a remainder give, and so do the conversions and products of `Residues`. Two residues are equal exactly when their moduli and values are.
+- An inverse's product with the number is 1. A number is refused only if it has no inverse, and the refusal names its greatest common divisor with the modulus.
+- `is_prime` calls every prime prime. Anything else that it calls prime passes the plain Miller-Rabin test for all twelve bases.
+- `nearest_prime` and `Panel.near` choose the closest number that `is_prime` accepts, and the smaller one in a tie. `primitive_root` refuses exactly the numbers that `is_prime` does, and no number below its answer is a primitive root.
+- `Modulus.new`, the conversions, the arithmetic, `is_prime` and `nearest_prime` never panic, unless you mix moduli or sizes, or index past the end.
+
+**Proved, if twelve bases are enough.** That no composite below 2^64 passes them all is a published result (Sorenson and Webster, 2017), which isn't proved here. The claims that need it say `if twelve_rounds_suffice()`.
+- No composite is called prime.
+- The answer of `primitive_root` is primitive.
+- A panel's prime is prime, and its root is primitive.
+
+**Proved for every call that returns.** These calls always end, and are proved to panic in no other way than is said here.
+- The depths are the root's powers in order, and have each nonzero residue exactly once. No cut is deeper than you allowed, and each is its exact proportion to the nearest unit, with halves going up. `depths()` and `cut_depths()` check the root on every call, and panic if it isn't primitive. That check is proved to pass if twelve bases are enough.
+- The product of `prime_factors(n)` is n. That the factors are in order and pass `is_prime` is **checked on every call**. It panics if its search has missed one, and then so do `primitive_root` and `Panel.near`, which call it. It also panics for 0.
+- Those two would also panic if they found no root. That every prime has one is Gauss's theorem, and isn't proved here.
+
+Running out of memory is outside all of the proofs.
 
 **Only tested.**
-- Sums, products, powers, inverses and lists of products are compared with plain wide arithmetic, on small moduli, at the edges of the range and on random words. test/full_size.sh compares 44 million more products, in optimized builds with and without AVX-512.
-- `is_prime` is compared with a sieve up to 10 million, with GNU factor's count of the primes among the top 4.5 million u64s, and with composites that are known to fool fewer bases. That twelve bases are enough is a published result (Sorenson and Webster, 2017).
-- Factors and primitive roots are compared with brute force and with known values, and panels of up to 10 million wells are sorted to see each residue once.
-- No cut is deeper than you allowed, or more than half a unit from its exact proportion. Cuts are worked out in floating point, and compared with plain integer division, including at exact halves and at the largest sizes that floats are used for.
-- The design frequency has a worked example.
+- That trial division misses no factor, and so never panics. It tries large divisors in floating point. Its two formulas for a quotient are proved to be within 0.4, but the prover can't follow the conversion of n to a float, or the exact roundings that then test a divisor. Turns of its wheel are compared with integer division, and factors with brute force and with products of known primes of every width.
+- The design frequency, which has a worked example.
+- The speed, which is only measured, by the programs in bench/.
+
+The tests also cover what's proved, in case a claim says the wrong thing. They compare the package with plain versions at the edges of the range and on random words. test/full_size.sh does that in optimized builds, with and without AVX-512: 44 million products, a sieve up to 10 million, GNU factor's count of the primes among the top 4.5 million u64s, composites that fool fewer bases, and panels of up to 10 million wells.
