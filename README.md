@@ -94,13 +94,13 @@ The claims are at the top of each function, and the mathematics that they name i
 
 **Proved, if twelve bases are enough.** That no composite below 2^64 passes them all is a published result (Sorenson and Webster, 2017), which isn't proved here. The claims that need it say `if twelve_rounds_suffice()`.
 - No composite is called prime.
-- The answer of `primitive_root` is primitive.
+- Every prime has a primitive root, and the search in `primitive_root` finds one.
 - A panel's prime is prime, and its root is primitive.
 
 **Proved for every call that returns.** These calls always end, and are proved to panic in no other way than is said here.
 - The depths are the root's powers in order, and have each nonzero residue exactly once. No cut is deeper than you allowed, and each is its exact proportion to the nearest unit, with halves going up. `depths()` and `cut_depths()` check the root on every call, and panic if it isn't primitive. That check is proved to pass if twelve bases are enough.
 - The product of `prime_factors(n)` is n. That the factors are in order and pass `is_prime` is **checked on every call**. It panics if its search has missed one, and then so do `primitive_root` and `Panel.near`, which call it. It also panics for 0.
-- Those two would also panic if they found no root. That every prime has one is Gauss's theorem, and isn't proved here.
+- Those two would also panic if they found no root, which is proved not to happen if twelve bases are enough.
 
 Running out of memory is outside all of the proofs.
 

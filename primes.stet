@@ -7,6 +7,7 @@ import ./definitions {
 }
 import ./modular { Modulus, equal_values_are_equal_residues }
 import ./proofs/fermat { prime_passes_twelve_rounds }
+import ./proofs/gauss { prime_has_a_root }
 import ./proofs/roots { factors_divide_product, root_is_not_primitive, root_is_primitive }
 import ./small_primes { has_small_odd_factor, is_small_odd_prime, largest_small_prime }
 import ./trial_division { least_factor, missed_a_factor }
@@ -135,10 +136,16 @@ pub fn primitive_root(prime: u64) -> u64 fails NotPrime {
     }
   }
 
+  proof if twelve_rounds_suffice() { prime_has_a_root(prime, factors) }
   found_no_root()
 }
 
-internal fn found_no_root() -> never { panic("every prime has a primitive root") }
+// Only a composite that passed all twelve rounds could lead here.
+internal fn found_no_root() -> never {
+  proved require not twelve_rounds_suffice()
+
+  panic("every prime has a primitive root")
+}
 
 // If a number's powers repeat early, their period divides (prime - 1) / factor for some factor.
 inline fn repeats_early(modulus: Modulus, base: u64, factors: [u64]) -> Bool {

@@ -114,6 +114,7 @@ test primitive_root {
   110_881               => 69
   998_244_353           => 3
   0x7fff_ffff           => 7
+  89_637_484_042_681    => 335
   0x1fff_ffff_ffff_ffff => 37
   0xffff_ffff_0000_0001 => 7
   largest_prime         => 2

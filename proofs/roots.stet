@@ -16,7 +16,7 @@ pub proof fn factors_divide_product(factors: [u64]) {
 }
 
 // A divisor above 1 of a product of primes is a multiple of one of them.
-proof fn divisor_has_a_factor(factors: [u64], divisor: Int, cofactor: Int) {
+pub proof fn divisor_has_a_factor(factors: [u64], divisor: Int, cofactor: Int) {
   require every factor in factors { is_prime_number(factor) }
   require divisor > 1, cofactor >= 0, divisor * cofactor == product_of(factors)
   claim any factor in factors { divisor % factor == 0 }
@@ -30,7 +30,7 @@ proof fn divisor_has_a_factor(factors: [u64], divisor: Int, cofactor: Int) {
 }
 
 // Once the powers have come back to 1, they repeat.
-proof fn powers_repeat(root: Int, period: Int, times: Int, more: Int, p: Int) {
+pub proof fn powers_repeat(root: Int, period: Int, times: Int, more: Int, p: Int) {
   require root > 0, period >= 0, times >= 0, more >= 0, p > 1, root.power(period) % p == 1
   claim root.power(period * times + more) % p == root.power(more) % p
   decreases times
