@@ -105,7 +105,7 @@ The claims are at the top of each function, and the mathematics that they name i
 Running out of memory is outside all of the proofs.
 
 **Only tested.**
-- That trial division misses no factor, and so never panics. It tries large divisors in floating point. Its two formulas for a quotient are proved to be within 0.4, but the prover can't follow the conversion of n to a float, or the exact roundings that then test a divisor. Turns of its wheel are compared with integer division, and factors with brute force and with products of known primes of every width.
+- That a turn of trial division's wheel notices a least factor, and raises no alarm before it, which the claims call `turns_are_exact()`. Given that, the search is proved to miss no factor, and so not to panic. A turn tries 480 large divisors in floating point. Its two formulas for a quotient are proved to be within 0.4, but the prover can't follow the conversion of n to a float, or the exact roundings that then test a divisor. Turns are compared with integer division, and factors with brute force and with products of known primes of every width.
 - The design frequency, which has a worked example.
 - The speed, which is only measured, by the programs in bench/.
 

@@ -44,6 +44,10 @@ pub spec fn is_prime_number(n: Int) -> Bool {
   n > 1 and every divisor in 2..n { n % divisor != 0 }
 }
 
+pub spec fn has_no_factor_below(n: Int, limit: Int) -> Bool {
+  every divisor in 2..limit { n % divisor != 0 }
+}
+
 // That no composite below 2^64 passes all twelve rounds. Sorenson and Webster (2017) showed it by a
 // long search, which can't be repeated here. So each claim that needs it says so with an `if`.
 pub spec fn twelve_rounds_suffice() -> Bool {

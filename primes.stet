@@ -3,14 +3,16 @@
 pub module
 
 import ./definitions {
-  is_prime_number, is_primitive_root, passes_twelve_rounds, product_of, twelve_rounds_suffice,
+  has_no_factor_below, is_prime_number, is_primitive_root, passes_twelve_rounds, product_of,
+  twelve_rounds_suffice,
 }
 import ./modular { Modulus, equal_values_are_equal_residues }
+import ./proofs/divisors { least_factor_is_prime }
 import ./proofs/fermat { prime_passes_twelve_rounds }
 import ./proofs/gauss { prime_has_a_root }
 import ./proofs/roots { factors_divide_product, root_is_not_primitive, root_is_primitive }
 import ./small_primes { has_small_odd_factor, is_small_odd_prime, largest_small_prime }
-import ./trial_division { least_factor, missed_a_factor }
+import ./trial_division { least_factor, missed_a_factor, turns_are_exact }
 
 // Returns whether n is prime. The answer is exact, and involves no chance.
 pub fn is_prime(n: u64) -> Bool {
@@ -87,10 +89,12 @@ pub fn prime_factors(n: u64) -> List<u64> {
     invariant rest > 0 and product_of(factors) * rest == n
     invariant factors.is_sorted()
       and every factor in factors { is_prime(factor) and factor <= divisor }
+    invariant if turns_are_exact() { has_no_factor_below(rest, divisor) }
 
     // The prover can't follow the exact roundings in the search, so its answer is checked.
     is_last = is_prime(rest)
     next = if is_last { rest } else { least_factor(rest, divisor) }
+    proof if turns_are_exact() and not is_last { least_factor_is_prime(rest, next) }
     if next < divisor or not (is_last or is_prime(next)) { missed_a_factor() }
 
     divisor = next

@@ -95,6 +95,13 @@ test "a product of four 16-bit numbers is the product of its prime factors" (par
   expect_prime_factors(n)
 }
 
+// The search goes on from the last factor. These cover more than a turn of trial division's wheel.
+test "a large factor is found again when it repeats" {
+  for p in u64(40_000)..50_000 {
+    if plain.is_prime(p) { expect prime_factors(p * p * p) == [p, p, p] }
+  }
+}
+
 test "each small prime gets its least primitive root, and other numbers are refused" {
   for n in u64(0)..1000 {
     if not plain.is_prime(n) {

@@ -3,6 +3,9 @@
 // Small divisors are tried one at a time. Larger ones are tried a turn of a wheel at a time, in
 // floating point, since processors have vectors for that and none for dividing integers.
 
+import ./definitions { has_no_factor_below, is_prime_number }
+import ./proofs/divisors { composite_has_a_small_factor, neighbors_of_six_suffice }
+
 // A prime above 11 has no factor in common with this, which leaves 480 divisors to try in a turn.
 const wheel: u32 = 2 * 3 * 5 * 7 * 11
 const half_wheel = wheel / 2
@@ -24,9 +27,29 @@ const max_middle: u64 = (1 << 32) + half_wheel
 
 const lanes = 8
 
+// That a turn of the wheel notices a number's least factor, and raises no alarm before it. The
+// prover can't follow the exact roundings that this takes, so it's only tested, and each claim that
+// needs it says so.
+internal spec fn turns_are_exact() -> Bool {
+  opaque
+
+  every n: u64 {
+    every middle in first_middle..=max_middle {
+      if middle % wheel == 0 and has_no_factor_below(n, middle - half_wheel) {
+        has_factor_near(n, middle) != has_no_factor_below(n, middle + half_wheel)
+      }
+    }
+  }
+}
+
 // Returns the least prime factor of a composite, which is known to have none below `from`.
 internal simd fn least_factor(composite: u64, from: u64) -> u64 {
+  proved require if turns_are_exact() {
+    composite > 1 and not is_prime_number(composite) and has_no_factor_below(composite, from)
+  }
+
   claim result > 1 and composite % result == 0
+  claim if turns_are_exact() { has_no_factor_below(composite, result) }
 
   if composite % 2 == 0 { return 2 }
   if composite % 3 == 0 { return 3 }
@@ -34,24 +57,37 @@ internal simd fn least_factor(composite: u64, from: u64) -> u64 {
 
   last_middle = composite.isqrt() + half_wheel
   for middle in max(from.round_down(wheel), first_middle)..=last_middle by wheel {
+    invariant if turns_are_exact() { has_no_factor_below(composite, middle - half_wheel) }
+
     if has_factor_near(composite, middle) {
       return first_factor(composite, middle - half_wheel, middle + half_wheel)
         else missed_a_factor()
     }
   }
 
+  proof if turns_are_exact() { composite_has_a_small_factor(composite, composite.isqrt()) }
   missed_a_factor()
 }
 
-// Only a bug can lead here, since a composite has a factor that's no larger than its square root.
-internal fn missed_a_factor() -> never { panic("trial division missed a factor") }
+// Only a bug in a turn of the wheel could lead here.
+internal fn missed_a_factor() -> never {
+  proved require not turns_are_exact()
+
+  panic("trial division missed a factor")
+}
 
 // Tries the numbers from about `from` to `to` that are next to a multiple of 6, as every prime
 // above 3 is.
 fn first_factor(n: u64, from: u64, to: u64) -> u64? {
   claim if result is some(factor) { factor > 1 and n % factor == 0 }
 
+  spec has_none_before = n % 2 != 0 and n % 3 != 0 and has_no_factor_below(n, from)
+  claim if has_none_before { has_no_factor_below(n, result else to) }
+
   for multiple in max(from.round_down(6), 6)..=to by 6 {
+    invariant if has_none_before { has_no_factor_below(n, multiple - 1) }
+
+    proof if has_none_before { neighbors_of_six_suffice(n, multiple) }
     if n % (multiple - 1) == 0 { return multiple - 1 }
     if n % (multiple + 1) == 0 { return multiple + 1 }
   }

@@ -1,4 +1,5 @@
 import random
+import ./primes
 import ./tests/plain { top }
 
 fn divisors_near(middle: u64) -> List<u64> {
@@ -27,6 +28,17 @@ test "a turn agrees with integer division, at and beside a multiple" (seed: u64)
   divisors = divisors_near(middle)
   multiple = (rng.next() >> rng.below(34)).round_down(divisors[rng.below(divisors.size)])
   for n in [multiple, multiple ^ 1, multiple ^ 0x800] { expect_plain_turn(n, middle, divisors) }
+}
+
+// This is what turns_are_exact says, from the smallest quotient to the largest.
+test "a turn notices the least factor, and the turn before it doesn't" (seed: u64) {
+  var rng = random.new(seed)
+  p = primes.nearest_prime(first_middle + wheel + ((rng.next() % 4_294_000_000) >> rng.below(20)))
+  middle = (p + half_wheel).round_down(wheel)
+  for quotient in [1, p, primes.nearest_prime(top / p - 2000)] {
+    expect has_factor_near(p * quotient, middle)
+    expect not has_factor_near(p * quotient, middle - wheel)
+  }
 }
 
 test "the least factor is found on each side of where the wheel starts" {
