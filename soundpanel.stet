@@ -66,7 +66,7 @@ pub spec fn Panel.is_sound(self) -> Bool {
 }
 
 // A well's depth before scaling. The first well is number 0.
-spec fn Panel.depth(self, well: Int) -> u64 { u64(power_modulo(@root, well + 1, @prime)) }
+pub spec fn Panel.depth(self, well: Int) -> u64 { u64(power_modulo(@root, well + 1, @prime)) }
 
 pub fn Panel.well_count(self) -> Size {
   claim result == @prime - 1
@@ -241,11 +241,8 @@ pub simd fn Panel.cut_depths(self, deepest: u32) -> List<u32> {
   claim terminates
   claim result.size == @well_count()
   claim every cut in result { cut <= deepest }
-  claim every well, depth in @depths() {
-    is_within_half(result[well], depth * deepest, @well_count())
-  }
-
-  claim every well, depth in @depths() { result[well] == nearest(depth * deepest, @well_count()) }
+  claim every well, cut in result { is_within_half(cut, @depth(well) * deepest, @well_count()) }
+  claim every well, cut in result { cut == nearest(@depth(well) * deepest, @well_count()) }
 
   wells = @well_count()
   if not @suits_rows() { return @map_singly(depth => scaled(depth, wells, deepest)) }
