@@ -133,3 +133,13 @@ test "a panel twice as deep is tuned an octave lower" {
   expect Panel.near(6).design_frequency(147.0) == 1000.0
   expect Panel.near(6).design_frequency(294.0) == 500.0
 }
+
+// Sound goes down a well and back at 343 m/s, and the deepest well's depth is prime - 1.
+test "at the design frequency, the deepest echo is one step short of a whole cycle" (seed: u64) {
+  var rng = random.new(seed)
+  panel = Panel.near(1 + Int(rng.next() >> (17 + rng.below(47))))
+  deepest_mm = 0.1 + 1000.0 * rng.float()
+  echo_seconds = 2.0 * (deepest_mm / 1000.0) / 343.0
+  cycles = echo_seconds * panel.design_frequency(deepest_mm)
+  expect (cycles + 1.0 / F64(panel.prime) - 1.0).abs() <= 1e-14
+}
