@@ -107,6 +107,6 @@ Running out of memory is outside all of the proofs.
 **Only tested.**
 - That a turn of trial division's wheel notices a least factor, and raises no alarm before it, which the claims call `turns_are_exact()`. Given that, the search is proved to miss no factor, and so not to panic. A turn tries 480 large divisors in floating point. Its two formulas for a quotient are proved to be within 0.4, but the prover can't follow the conversion of n to a float, or the exact roundings that then test a divisor. Turns are compared with integer division, and factors with brute force and with products of known primes of every width.
 - The design frequency, by a worked example, and by the deepest echo's delay in panels of every size.
-- The speed, which is only measured, by the programs in bench/.
+- The speed. test/full_size.sh fails if 44 million products or 100,000 large primes take over 20 seconds. The times above are only measured, by the programs in bench/.
 
 The tests also cover what's proved, in case a claim says the wrong thing. They compare the package with plain versions at the edges of the range and on random words. test/full_size.sh does that in optimized builds, with and without AVX-512: 44 million products, a sieve up to 10 million, GNU factor's count of the primes among the top 4.5 million u64s, composites that fool fewer bases, and panels of up to 10 million wells.

@@ -12,6 +12,22 @@ WrongAnswer is Shown {
   fn text(self) -> Text { "wrong answer for {@about}" }
 }
 
+data TooSlow { about: Text, time: Duration }
+
+TooSlow is Shown {
+  fn text(self) -> Text { "{@about} should take seconds, but took {@time}" }
+}
+
+// The work takes about a second at most, so this leaves room for a slow or busy machine.
+const time_limit = 20s
+
+fn check_time<E>(about: Str, work: fn() fails E) fails E | TooSlow {
+  start = Clock.monotonic()
+  work()
+  time = Clock.monotonic() - start
+  if time > time_limit { fail TooSlow { about, time } }
+}
+
 fn wide_product(a: u64, b: u64, modulus: u64) -> u64 { a.mul_high(b).div_wide(a *% b, modulus).1 }
 
 fn check_products(n: u64, count: Int) {
@@ -120,13 +136,15 @@ fn check_panel(wells: Int) {
 }
 
 fn main() {
-  for n in [top, top - 58, top / 2 + 2, 0xffff_fffb] {
-    check_products(n, 10_000_000)
-    check_list_products(n, 1_000_003)
-  }
+  check_time("44 million products", () => {
+    for n in [top, top - 58, top / 2 + 2, 0xffff_fffb] {
+      check_products(n, 10_000_000)
+      check_list_products(n, 1_000_003)
+    }
+  })
 
   check_against_sieve(10_000_000)
-  check_largest_primes()
+  check_time("finding 100,000 large primes", check_largest_primes)
   check_pseudoprimes()
   check_factors()
   for wells in 1..=2000 { check_panel(wells) }
