@@ -78,7 +78,7 @@ These are from one core of a Xeon with AVX-512. To get your own, run `stet build
 
 bench/load.stet is a longer run that mixes all of those with lists, over 1,000 moduli. It takes 1.9 s, or 2.7 s with only AVX2. It needs 120 MB, nearly all of it for the depths and cuts of its largest panel.
 
-Lists, primality tests, factors and panels use vector instructions, and factors use fused multiply-add. A development build or a processor without those gives the same answers, but much more slowly. A panel of 2^31 wells or more is worked out without vectors, and takes nearly three times as long for each well.
+Lists, primality tests, factors and panels use vector instructions, and factors use fused multiply-add. A development build or a processor without those gives the same answers, but much more slowly. The slowest factoring takes 8 s in a development build, and 40 s in JavaScript. A panel of 2^31 wells or more is worked out without vectors, and takes nearly three times as long for each well.
 
 ## What's proved, and what isn't
 
@@ -94,7 +94,7 @@ The claims are at the top of each function, and the mathematics that they name i
 
 **Proved, if twelve bases are enough.** That no composite below 2^64 passes them all is a published result (Sorenson and Webster, 2017), which isn't proved here. The claims that need it say `if twelve_rounds_suffice()`.
 - No composite is called prime.
-- Every prime has a primitive root, and the search in `primitive_root` finds one.
+- Once it has factored p - 1, `primitive_root(p)` always finds a root, and that root is primitive.
 - A panel's prime is prime, and its root is primitive.
 
 **Proved for every call that returns.** These calls always end, and are proved to panic in no other way than is said here.
