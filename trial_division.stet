@@ -85,6 +85,7 @@ fn first_factor(n: u64, from: u64, to: u64) -> u64? {
   claim if has_none_before { has_no_factor_below(n, result else to) }
 
   for multiple in max(from.round_down(6), 6)..=to by 6 {
+    // The divisors go in order, so the first that divides is the least.
     invariant if has_none_before { has_no_factor_below(n, multiple - 1) }
 
     proof if has_none_before { neighbors_of_six_suffice(n, multiple) }

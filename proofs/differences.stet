@@ -5,7 +5,6 @@
 
 import ../definitions { is_prime_number }
 import ./fermat { prime_divides_factor }
-import ./remainders { divides_combination }
 
 // What's left at x, after taking the differences of the nth powers this many times.
 spec fn difference(times: Int, n: Int, x: Int) -> Int {
@@ -65,16 +64,9 @@ proof fn differences_of_ones_are_multiples(times: Int, n: Int, x: Int, p: Int) {
   claim difference(times, n, x) % p == 0
   decreases times
 
-  spec (above, below) = (difference(times - 1, n, x + 1), difference(times - 1, n, x))
-  differences_run_out(times, n, x)
-  differences_run_out(times - 1, n, x)
   if times > 1 {
     differences_of_ones_are_multiples(times - 1, n, x, p)
     differences_of_ones_are_multiples(times - 1, n, x + 1, p)
-    divides_combination(p, above, 1, below, -1)
-  } else {
-    prove above % p == 1 and below % p == 1
-    division_is_unique(above - below, p, above / p - below / p, 0)
   }
 }
 

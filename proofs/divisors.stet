@@ -1,13 +1,10 @@
 // Why trial division can skip the divisors that it does, and stop where it does.
 
 import ../definitions { has_no_factor_below, is_prime_number }
-import ./remainders { divides_combination }
 
 proof fn divisor_of_a_factor(n: Int, factor: Int, divisor: Int) {
   require n >= 0, factor > 0, divisor > 0
   claim if n % factor == 0 and factor % divisor == 0 { n % divisor == 0 }
-
-  if factor % divisor == 0 { divides_combination(divisor, factor, n / factor, 0, 0) }
 }
 
 // The other four numbers in each six are multiples of 2 or 3.
@@ -18,10 +15,8 @@ pub proof fn neighbors_of_six_suffice(n: Int, multiple: Int) {
     has_no_factor_below(n, if n % (multiple + 1) == 0 { multiple + 1 } else { multiple + 5 })
   }
 
-  divisor_of_a_factor(n, multiple, 2)
   divisor_of_a_factor(n, multiple + 2, 2)
   divisor_of_a_factor(n, multiple + 3, 3)
-  divisor_of_a_factor(n, multiple + 4, 2)
 }
 
 // A factor above the square root has a partner that isn't.
@@ -32,7 +27,6 @@ pub proof fn composite_has_a_small_factor(n: Int, root: Int) {
   prove every divisor in root + 1..n {
     if n % divisor == 0 { not has_no_factor_below(n, root + 1) }
   } by {
-    prove 1 < n / divisor <= root
     division_is_unique(n, n / divisor, divisor, 0)
   }
 }
@@ -41,10 +35,4 @@ pub proof fn composite_has_a_small_factor(n: Int, root: Int) {
 pub proof fn least_factor_is_prime(n: Int, factor: Int) {
   require n > 0, factor > 1, n % factor == 0, has_no_factor_below(n, factor)
   claim is_prime_number(factor) and has_no_factor_below(n / factor, factor)
-
-  division_is_unique(n, n / factor, factor, 0)
-  prove every divisor in 2..factor { factor % divisor != 0 and n / factor % divisor != 0 } by {
-    divisor_of_a_factor(n, factor, divisor)
-    divisor_of_a_factor(n, n / factor, divisor)
-  }
 }

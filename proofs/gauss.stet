@@ -4,7 +4,6 @@
 import ../definitions { is_prime_number, is_primitive_root, product_of }
 import ./differences { some_power_is_not_one }
 import ./fermat { little_theorem, prime_divides_factor }
-import ./remainders { product_of_remainders }
 import ./roots { divisor_has_a_factor, factors_divide_product, powers_repeat, root_is_primitive }
 
 pub proof fn prime_has_a_root(p: Int, factors: [u64]) {
@@ -51,8 +50,6 @@ proof fn some_root_passes_all(p: Int, factors: [u64]) {
     } by {
       roots_combine(root, other, p, factors)
     }
-  } else {
-    prove passes_all(1, p, factors)
   }
 }
 
@@ -68,9 +65,7 @@ proof fn roots_combine(root: Int, other: Int, p: Int, factors: [u64]) {
 
   claim any both in 1..p { passes_all(both, p, factors) }
 
-  if passes(root, p, last) {
-    prove passes_all(root, p, factors)
-  } else {
+  if not passes(root, p, last) {
     spec exponent = product_of(before)
     spec mend = other.power(exponent)
     spec both = root * mend % p
@@ -83,7 +78,6 @@ proof fn roots_combine(root: Int, other: Int, p: Int, factors: [u64]) {
     }
 
     product_is_not_zero(root, other, exponent, p)
-    prove 0 < both < p and passes_all(both, p, factors)
   }
 }
 
@@ -105,7 +99,6 @@ proof fn product_passes(a: Int, b: Int, p: Int, factor: Int) {
   spec n = (p - 1) / factor
   power_of_remainder(a * b, n, p)
   power_of_product(a, b, n)
-  product_of_remainders(a.power(n), b.power(n), p)
 }
 
 proof fn power_passes(root: Int, exponent: Int, p: Int, factor: Int) {
@@ -116,9 +109,7 @@ proof fn power_passes(root: Int, exponent: Int, p: Int, factor: Int) {
 
   spec n = (p - 1) / factor
   little_theorem(root, p)
-  power_of_power(root, n, factor)
   power_of_power(root, n, exponent)
-  power_of_power(root, exponent, n)
   powers_repeat(root.power(n), factor, exponent / factor, exponent % factor, p)
   if not passes(root, p, factor) {
     powers_repeat(root, n, exponent, 0, p)
