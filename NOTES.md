@@ -1,8 +1,7 @@
 # Notes
 
 ## Open questions
-- **Does a panel have a well of depth zero?** Some published designs add one, for p wells in all. The spec speaks only of nonzero residues, so a panel for the prime p has p - 1 wells.
-- **Which prime is "nearby"?** We take the one whose panel is closest to the wells that were asked for. Of two that are equally close we take the smaller, since it will fit the same wall.
+- **What should the demo do for a grid whose deepest cut is 0?** Any length may be 0, but a frequency needs a depth above 0. So it prints the map and the cutting list, and says that the grid is flat in place of a frequency. For a row it still refuses that depth.
 
 ## Rules that must always hold
 1. Sums, products and powers are what ordinary wide arithmetic and a remainder would give, for every odd modulus from 3 to 2^64 - 1.
@@ -12,8 +11,16 @@
 5. No other panel is closer to the number of wells that I asked for.
 6. No well is cut deeper than I allowed, or more than half a unit from its exact depth.
 7. Tens of millions of multiplications, or a hundred thousand large primality tests, take seconds.
+8. Before scaling, my grid has every nonzero residue as a depth exactly once.
+9. No other grid is closer to the shape that I asked for.
+10. A grid chosen for my space fits it, and no grid with more wells would.
+11. The cutting list has exactly the blocks on the map, apart from those of length 0.
+12. Every length that comes back is exact, even above 4,294,967,295.
+13. Choosing a grid takes well under a second, and the largest grid's blocks or cutting list take seconds.
 
 ## Other rules
+- There's no well of depth zero, so a panel for the prime p has p - 1 wells.
+- Of two row panels that are equally close to the wells that I asked for, I get the one with the smaller prime.
 - The first well's depth is the root itself, and the last well's is 1. The root is the least one, so a request always gives the same panel.
 - Asking for one well gives the panel for the prime 2, whose only depth is 1.
 - A cut that's exactly halfway between two units rounds up. A coarse unit can make cuts equal, or 0.
@@ -21,3 +28,9 @@
 - Asking for more depths than memory holds stops the program as out of memory.
 - 0 to the power 0 is 1.
 - Prime factors come smallest first, each as often as it divides the number, and 1 has none.
+- A grid's numbers of rows and columns share no factor above 1, and their product plus one is prime. Counting from 0, well k of that prime's row panel goes in row k mod rows and column k mod columns. Its root, cuts and frequency are the row panel's.
+- By shape, I ask for 1 to 10,000 rows and columns, or I'm refused. The closest grid has the least difference in rows plus difference in columns, and may have a side above 10,000. A tie goes to fewer wells, and then to fewer rows.
+- By space, columns run across the width, and n wells take n sides and n + 1 fins. A tie goes to the smaller difference between rows and columns, and then to fewer rows.
+- A space is refused if the side is 0, or else if not even one well fits, or else if more than 10,000 would fit along either edge. I'm told which.
+- A block's length is the shortest block plus the deepest cut, less its well's cut.
+- The cutting list gives each length once, longest first. Its timber is the listed blocks' lengths plus one kerf for each, so a block of length 0 takes no kerf.
