@@ -75,3 +75,24 @@ pub fn cut(depth: u64, wells: u64, deepest: u32) -> u32 {
   exact = i128(depth) * deepest
   u32(exact / wells + Int(2 * (exact % wells) >= wells))
 }
+
+pub fn is_grid(rows: Int, columns: Int) -> Bool {
+  gcd(u64(rows), u64(columns)) == 1 and is_prime(u64(rows * columns + 1))
+}
+
+// Ranks every grid within 20 rows and 20 columns. The best has to be no more than 20 away in all,
+// or one outside those could beat it.
+pub fn nearest_grid(rows: Int, columns: Int) -> (Int, Int) {
+  var ranked = List<(Int, Int, Int, Int)>()
+  for r in max(rows - 20, 1)..=rows + 20 {
+    for c in max(columns - 20, 1)..=columns + 20 {
+      if is_grid(r, c) {
+        ranked.push(((r - rows).abs() + (c - columns).abs(), r * c, r, c))
+      }
+    }
+  }
+
+  (distance, _, best_rows, best_columns) = ranked.sorted()[0]
+  if distance > 20 { panic("the nearest grid may be outside the search") }
+  (best_rows, best_columns)
+}

@@ -1,0 +1,50 @@
+// Designs a panel that scatters sound both ways, by folding a row panel's wells into a grid.
+//
+//     grid = Grid.near(3, 4)  // Its prime is 13, and its root is 2.
+
+pub module
+
+import ./shapes { Shape, max_edge, nearest_shape }
+import ./soundpanel { Panel }
+
+// A grid has the wells of its row panel. Its numbers of rows and columns share no factor above 1.
+pub type Grid { pub readonly rows: Int, pub readonly columns: Int, pub readonly panel: Panel }
+  where rows >= 1 and columns >= 1
+
+pub Grid is Equal
+
+fn Grid.of_shape(shape: Shape) -> Grid {
+  panel = Panel.near(shape.rows * shape.columns) catch _ { panic("a grid's wells make a panel") }
+  Grid { rows: shape.rows, columns: shape.columns, panel }
+}
+
+pub data InvalidShape { rows: Int, columns: Int }
+
+InvalidShape is Shown {
+  fn text(self) -> Text {
+    "rows and columns have to be from 1 to {max_edge.with_commas()}, not {@rows} by {@columns}"
+  }
+}
+
+// Returns the grid for which the difference in rows plus the difference in columns is least. A tie
+// goes to fewer wells, and then to fewer rows. You can ask for 1 to 10,000 of each, and may get a
+// few more than that. It takes no memory until you ask for its wells.
+pub fn Grid.near(rows: Int, columns: Int) -> Grid fails InvalidShape {
+  if not (1 <= rows <= max_edge and 1 <= columns <= max_edge) {
+    fail InvalidShape { rows, columns }
+  }
+
+  Grid.of_shape(nearest_shape(Shape { rows, columns }))
+}
+
+pub fn Grid.prime(self) -> u64 { @panel.prime }
+
+pub fn Grid.root(self) -> u64 { @panel.root }
+
+// Returns the frequency in hertz that the grid is tuned to when its deepest well is cut to this
+// many millimeters.
+pub fn Grid.design_frequency(self, deepest_mm: F64) -> F64 {
+  require deepest_mm > 0.0
+
+  @panel.design_frequency(deepest_mm)
+}
