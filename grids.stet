@@ -1,6 +1,7 @@
 // Designs a panel that scatters sound both ways, by folding a row panel's wells into a grid.
 //
 //     grid = Grid.near(3, 4)  // Its prime is 13, and its root is 2.
+//     grid.depths()  // [[2, 10, 11, 3], [6, 4, 7, 9], [5, 12, 8, 1]]
 
 pub module
 
@@ -40,6 +41,28 @@ pub fn Grid.near(rows: Int, columns: Int) -> Grid fails InvalidShape {
 pub fn Grid.prime(self) -> u64 { @panel.prime }
 
 pub fn Grid.root(self) -> u64 { @panel.root }
+
+// Returns the wells' depths before scaling, row by row. Each number from 1 to prime - 1 is there
+// exactly once.
+pub fn Grid.depths(self) -> List<List<u64>> { @fold(@panel.depths(), u64(0), depth => depth) }
+
+// Returns how deep to cut each well, row by row. The cuts are those of `Panel.cut_depths`.
+pub fn Grid.cut_depths(self, deepest: u32) -> List<List<u32>> {
+  @fold(@panel.cut_depths(deepest), u32(0), cut => cut)
+}
+
+// Puts what `convert` makes of well k in row k % rows and column k % columns. Since those share no
+// factor, each place gets exactly one well.
+inline fn Grid.fold<W: Plain, T: Plain>(
+  self,
+  wells: [W],
+  blank: T,
+  convert: fn(W) -> T,
+) -> List<List<T>> {
+  var map = List.filled(@rows, List.filled(@columns, blank))
+  for k, well in wells { map[k % @rows][k % @columns] = convert(well) }
+  map
+}
 
 // Returns the frequency in hertz that the grid is tuned to when its deepest well is cut to this
 // many millimeters.

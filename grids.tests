@@ -52,3 +52,37 @@ test "every small shape gives the grid that a plain search finds" {
 test "larger shapes give the grid that a plain search finds" (rows: Edge, columns: Edge) {
   expect_nearest(rows, columns)
 }
+
+test "depths and cuts come row by row" {
+  grid = Grid.near(3, 4)
+  expect grid.depths() == [[2, 10, 11, 3], [6, 4, 7, 9], [5, 12, 8, 1]]
+  expect grid.cut_depths(90) == [[15, 75, 83, 23], [45, 30, 53, 68], [38, 90, 60, 8]]
+  expect Grid.near(4, 3).depths() == [[2, 6, 5], [10, 4, 12], [11, 7, 8], [3, 9, 1]]
+  expect Grid.near(12, 12).depths()[0] == [5, 151, 70, 73, 38, 80, 61, 21, 69, 137, 24, 34, 22]
+}
+
+test "a grid of one row or one column is the row panel" {
+  expect Grid.near(1, 1).depths() == [[1]]
+  expect Grid.near(1, 6).depths() == [[3, 2, 6, 4, 5, 1]]
+  expect Grid.near(6, 1).depths() == [[3], [2], [6], [4], [5], [1]]
+}
+
+type SmallEdge = Int where 1 <= it <= 60
+
+test "a grid has each nonzero residue once, with each power in its place" (
+  rows: SmallEdge,
+  columns: SmallEdge,
+  deepest: u32,
+) {
+  grid = Grid.near(rows, columns)
+  (depths, cuts, wells) = (grid.depths(), grid.cut_depths(deepest), grid.rows * grid.columns)
+  expect depths.size == grid.rows and depths.all(row => row.size == grid.columns)
+  expect depths.flat_map(row => row).sorted() == List.filled_by(wells, i => u64(i) + 1)
+  expect cuts == depths.map(row => row.map(depth => plain.cut(depth, u64(wells), deepest)))
+
+  var power: u64 = 1
+  for k in 0..wells {
+    power = power * grid.root() % grid.prime()
+    expect depths[k % grid.rows][k % grid.columns] == power
+  }
+}
