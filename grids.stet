@@ -5,7 +5,7 @@
 
 pub module
 
-import ./shapes { Shape, max_edge, nearest_shape }
+import ./shapes { Shape, largest_shape, max_edge, nearest_shape }
 import ./soundpanel { Panel }
 
 // A grid has the wells of its row panel. Its numbers of rows and columns share no factor above 1.
@@ -36,6 +36,45 @@ pub fn Grid.near(rows: Int, columns: Int) -> Grid fails InvalidShape {
   }
 
   Grid.of_shape(nearest_shape(Shape { rows, columns }))
+}
+
+// A grid with its finished size, which includes the outer fins.
+pub data FittedGrid { grid: Grid, width: u32, height: u32 }
+
+pub type InvalidSpace = zero_side | no_well_fits | too_many_fit
+
+InvalidSpace is Shown {
+  fn text(self) -> Text {
+    match self {
+      :zero_side => "a well's side can't be 0"
+      :no_well_fits => "not even one well fits in the space"
+      :too_many_fit => "more than {max_edge.with_commas()} wells would fit along an edge"
+    }
+  }
+}
+
+// Returns the grid with the most wells that fits a space, with its columns across the width. Wells
+// are square, and a fin stands between them and along each outer edge. A tie goes to the smaller
+// difference between rows and columns, and then to fewer rows. All lengths are in one unit.
+pub fn Grid.fit(width: u32, height: u32, side: u32, fin: u32) -> FittedGrid fails InvalidSpace {
+  if side == 0 { fail :zero_side }
+  room = Shape { rows: wells_along(height, side, fin), columns: wells_along(width, side, fin) }
+  if room.rows == 0 or room.columns == 0 { fail :no_well_fits }
+  if room.rows > max_edge or room.columns > max_edge { fail :too_many_fit }
+
+  grid = Grid.of_shape(largest_shape(room))
+  FittedGrid {
+    grid,
+    width: u32(grid.columns * (Int(side) + fin) + fin),
+    height: u32(grid.rows * (Int(side) + fin) + fin),
+  }
+}
+
+// Returns how many wells fit in a length. After the first fin, each takes a side and a fin.
+fn wells_along(length: u32, side: u32, fin: u32) -> Int {
+  require side > 0
+
+  if length < fin { 0 } else { Int(length - fin) / (Int(side) + fin) }
 }
 
 pub fn Grid.prime(self) -> u64 { @panel.prime }

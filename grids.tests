@@ -1,3 +1,4 @@
+import random
 import ./tests/plain
 
 type Edge = Int where 1 <= it <= 10_000
@@ -85,4 +86,80 @@ test "a grid has each nonzero residue once, with each power in its place" (
     power = power * grid.root() % grid.prime()
     expect depths[k % grid.rows][k % grid.columns] == power
   }
+}
+
+// Returns the rows and columns, and then the finished width and height.
+fn fitted(width: u32, height: u32, side: u32, fin: u32) -> (Int, Int, u32, u32) {
+  fit = Grid.fit(width, height, side, fin)
+  (fit.grid.rows, fit.grid.columns, fit.width, fit.height)
+}
+
+test "a space gets the grid with the most wells that fits" {
+  expect fitted(627, 579, 45, 3) == (12, 13, 627, 579)
+  expect fitted(626, 579, 45, 3) == (8, 11, 531, 387)
+  expect fitted(10_000, 10_000, 1, 0) == (9999, 10_000, 10_000, 9999)
+}
+
+test "a tie for a space goes to the squarer grid, and then to fewer rows" {
+  expect fitted(200, 40, 10, 0) == (4, 15, 150, 40)
+  expect fitted(40, 200, 10, 0) == (15, 4, 40, 150)
+  expect fitted(600, 600, 45, 0) == (12, 13, 585, 540)
+}
+
+test "the smallest space has one well" {
+  expect fitted(51, 51, 45, 3) == (1, 1, 51, 51)
+  grid = Grid.fit(51, 51, 45, 3).grid
+  expect grid.prime() == 2 and grid.depths() == [[1]]
+}
+
+test "a space is refused for a side of 0, or else for no well, or else for too many" {
+  expect Grid.fit(each(0, 600, 20_000), 600, 0, each(0, 1)) fails :zero_side
+  expect Grid.fit(50, 600, 45, 3) fails :no_well_fits
+  expect Grid.fit(600, 50, 45, 3) fails :no_well_fits
+  expect Grid.fit(2, 600, 45, 3) fails :no_well_fits
+  expect Grid.fit(10_001, 0, 1, 0) fails :no_well_fits
+  expect Grid.fit(0, 10_001, 1, 0) fails :no_well_fits
+  expect Grid.fit(10_001, 5, 1, 0) fails :too_many_fit
+  expect Grid.fit(5, 10_001, 1, 0) fails :too_many_fit
+}
+
+test "a space is too large only once the 10,001st well and its fin fit" {
+  expect Grid.fit(480_050, 51, 45, 3).grid.shape() == (1, 9972)
+  expect Grid.fit(480_051, 51, 45, 3) fails :too_many_fit
+}
+
+const longest: u32 = 4_294_967_295
+
+test "a space is measured exactly with the longest lengths" {
+  expect fitted(longest, longest, longest, 0) == (1, 1, longest, longest)
+  expect fitted(longest, longest, 1, longest / 2) == (1, 1, longest, longest)
+  expect Grid.fit(longest, longest, longest, each(1, longest)) fails :no_well_fits
+}
+
+fn expect_largest(width: u32, height: u32, side: u32, fin: u32) {
+  (rows, columns) = plain.largest_grid(width, height, side, fin) else {
+    expect Grid.fit(width, height, side, fin) fails :no_well_fits
+    return
+  }
+
+  finished = (u32(plain.span(columns, side, fin)), u32(plain.span(rows, side, fin)))
+  expect fitted(width, height, side, fin) == (rows, columns, finished.0, finished.1)
+}
+
+test "every small space gives the grid that a plain search finds" {
+  for width in u32(0)..=30 {
+    for height in u32(0)..=30 {
+      expect_largest(width, height, 1, 0)
+      expect_largest(width, height, 2, 3)
+    }
+  }
+}
+
+// The side is long enough that the plain search has at most 100 wells along an edge.
+test "spaces of any length give the grid that a plain search finds" (seed: u64) {
+  var rng = random.new(seed)
+  limit = 1 << (1 + rng.below(32))
+  (width, height) = (u32(rng.below(limit)), u32(rng.below(limit)))
+  (side, fin) = (1 + limit / 100 + rng.below(1 + limit / 20), rng.below(1 + limit / 50))
+  expect_largest(width, height, u32(side), u32(fin))
 }

@@ -44,3 +44,24 @@ internal fn nearest_shape(wanted: Shape) -> Shape {
 
   best
 }
+
+// Of two shapes that both fit, the one with the lower rank is the better use of the space.
+fn Shape.rank_in_space(self) -> (Int, Int, Int) { (-@wells(), (@rows - @columns).abs(), @rows) }
+
+// Returns the grid's shape with the most wells, among those with no more rows or columns than
+// `room`. A tie goes to the squarer one, and then to fewer rows.
+internal fn largest_shape(room: Shape) -> Shape {
+  require 1 <= room.rows <= max_edge, 1 <= room.columns <= max_edge
+
+  // Going from the largest down finds a good one early, and then most rows end at their first try.
+  var best = Shape { rows: 1, columns: 1 }
+  for rows in reverse 1..room.rows + 1 {
+    for columns in reverse 1..room.columns + 1 {
+      shape = Shape { rows, columns }
+      if shape.wells() < best.wells() { break }
+      if shape.rank_in_space() < best.rank_in_space() and shape.makes_a_grid() { best = shape }
+    }
+  }
+
+  best
+}

@@ -96,3 +96,22 @@ pub fn nearest_grid(rows: Int, columns: Int) -> (Int, Int) {
   if distance > 20 { panic("the nearest grid may be outside the search") }
   (best_rows, best_columns)
 }
+
+pub fn span(wells: Int, side: u32, fin: u32) -> Int { wells * side + (wells + 1) * fin }
+
+// Ranks every grid that fits, if any does. The side is above 0.
+pub fn largest_grid(width: u32, height: u32, side: u32, fin: u32) -> (Int, Int)? {
+  var ranked = List<(Int, Int, Int, Int)>(), r = 1
+  while span(r, side, fin) <= height {
+    var c = 1
+    while span(c, side, fin) <= width {
+      if is_grid(r, c) { ranked.push((-r * c, (r - c).abs(), r, c)) }
+      c += 1
+    }
+
+    r += 1
+  }
+
+  (_, _, rows, columns) = try ranked.min()
+  (rows, columns)
+}
