@@ -6,7 +6,7 @@
 pub module
 
 import ./shapes { Shape, largest_shape, max_edge, nearest_shape }
-import ./soundpanel { Panel }
+import ./soundpanel { Panel, scaled }
 
 // A grid has the wells of its row panel. Its numbers of rows and columns share no factor above 1.
 pub type Grid { pub readonly rows: Int, pub readonly columns: Int, pub readonly panel: Panel }
@@ -109,4 +109,46 @@ pub fn Grid.design_frequency(self, deepest_mm: F64) -> F64 {
   require deepest_mm > 0.0
 
   @panel.design_frequency(deepest_mm)
+}
+
+// Returns the length of the upright block to glue in each well's place, row by row. The deepest
+// well has the shortest block.
+pub fn Grid.blocks(self, deepest: u32, shortest: u32) -> List<List<u64>> {
+  @fold(@panel.cut_depths(deepest), u64(0), cut => block_length(cut, deepest, shortest))
+}
+
+fn block_length(cut: u32, deepest: u32, shortest: u32) -> u64 {
+  require cut <= deepest
+
+  u64(shortest) + deepest - cut
+}
+
+// How many blocks to saw to one length.
+pub data Batch { length: u64, count: Int }
+
+// The timber is the blocks' lengths, plus one kerf for each block.
+pub data CuttingList { batches: List<Batch>, timber: u64 }
+
+// Lists each length in `blocks(deepest, shortest)` once, longest first, and leaves off a length of
+// 0. The kerf is the width of the saw's cut.
+pub fn Grid.cutting_list(self, deepest: u32, shortest: u32, kerf: u32) -> CuttingList {
+  wells = @panel.well_count()
+  var batches = List<Batch>(), timber: u64 = 0
+  batches.reserve(min(wells, Int(deepest) + 1))
+
+  // Each depth is in the grid once, and a deeper well never has a longer block. So this meets the
+  // blocks in order, with no map to make or sort.
+  for depth in 1..wells + 1 {
+    length = block_length(scaled(u64(depth), wells, deepest), deepest, shortest)
+    if length == 0 { continue }
+
+    timber += length + kerf
+    if batches.last() is some(last) and last.length == length {
+      batches[batches.size - 1].count += 1
+    } else {
+      batches.push(Batch { length, count: 1 })
+    }
+  }
+
+  CuttingList { batches, timber }
 }

@@ -163,3 +163,61 @@ test "spaces of any length give the grid that a plain search finds" (seed: u64) 
   (side, fin) = (1 + limit / 100 + rng.below(1 + limit / 20), rng.below(1 + limit / 50))
   expect_largest(width, height, u32(side), u32(fin))
 }
+
+fn CuttingList.pairs(self) -> List<(u64, Int)> {
+  @batches.map(batch => (batch.length, batch.count))
+}
+
+test "the deepest well has the shortest block, and each block takes a kerf" {
+  grid = Grid.near(3, 4)
+  expect grid.blocks(90, 10) == [[85, 25, 17, 77], [55, 70, 47, 32], [62, 10, 40, 92]]
+
+  list = grid.cutting_list(90, 10, 3)
+  expect list.batches.map(batch => batch.length) == [92, 85, 77, 70, 62, 55, 47, 40, 32, 25, 17, 10]
+  expect list.batches.all(batch => batch.count == 1) and list.timber == 648
+}
+
+test "equal blocks are listed together, and those of length 0 are left off" {
+  grid = Grid.near(3, 4)
+  expect grid.blocks(4, 0) == [[3, 1, 0, 3], [2, 3, 2, 1], [2, 0, 1, 4]]
+
+  list = grid.cutting_list(4, 0, 1)
+  expect list.pairs() == [(4, 1), (3, 3), (2, 3), (1, 3)] and list.timber == 32
+}
+
+test "a flat grid has blocks of one length, or none to saw" {
+  grid = Grid.near(3, 4)
+  expect grid.cutting_list(0, 10, 3).pairs() == [(10, 12)]
+  expect grid.cutting_list(0, 0, 3) == CuttingList { batches: [], timber: 0 }
+}
+
+test "blocks and timber are exact beyond the longest length that can be given" {
+  grid = Grid.near(1, 2)
+  expect grid.blocks(longest, longest) == [[4_294_967_295, 6_442_450_942]]
+  expect grid.cutting_list(longest, longest, longest).timber == 19_327_352_827
+}
+
+fn expect_list_matches_map(grid: Grid, deepest: u32, shortest: u32, kerf: u32) {
+  blocks = grid.blocks(deepest, shortest)
+  cuts = grid.cut_depths(deepest)
+  expect blocks == cuts.map(row => row.map(cut => u64(shortest) + deepest - cut))
+
+  sawn = blocks.flat_map(row => row).filter(length => length > 0).sorted().reversed()
+  list = grid.cutting_list(deepest, shortest, kerf)
+  expect list.pairs() == sawn.chunks_by(length => length).map(run => (run[0], run.size))
+  expect list.timber == sawn.sum(length => length + kerf)
+}
+
+test "the cutting list has exactly the blocks on the map" (
+  rows: SmallEdge,
+  columns: SmallEdge,
+  deepest: u32,
+  shortest: u32,
+  kerf: u32,
+) {
+  grid = Grid.near(rows, columns)
+  expect_list_matches_map(grid, deepest, shortest, kerf)
+
+  // A coarse unit gives many equal blocks, and several of length 0.
+  expect_list_matches_map(grid, deepest % 50, 0, kerf)
+}

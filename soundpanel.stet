@@ -279,7 +279,7 @@ inline fn Scale.cut(self, depth: u32) -> u32 {
 }
 
 // Returns depth * deepest / wells, to the nearest whole number.
-fn scaled(depth: u64, wells: Size, deepest: u32) -> u32 {
+internal fn scaled(depth: u64, wells: Size, deepest: u32) -> u32 {
   require depth <= wells, wells > 0
   claim result <= deepest
   claim is_within_half(result, depth * deepest, wells)
