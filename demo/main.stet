@@ -1,5 +1,8 @@
 // Prints a cutting list for a panel, given a rough number of wells and the deepest cut in
 // millimeters. The bar beside each well shows the panel from the side.
+//
+// Given a space on the wall and the sizes to build with, it prints the plans for a grid instead.
+import ../grids { CuttingList, Grid }
 import ../soundpanel { Panel }
 
 const longest_bar = 40
@@ -16,13 +19,61 @@ fn print_cutting_list(panel: Panel, deepest_mm: u32) {
   }
 }
 
+fn print_grid_plans(lengths: [u32; 7]) {
+  [width, height, side, fin, deepest, shortest, kerf] = lengths
+  fit = Grid.fit(width, height, side, fin)
+  grid = fit.grid
+  shape = "{grid.rows.with_noun("row", "rows")} by {grid.columns.with_noun("column", "columns")}"
+  Console.print("{shape} (prime {grid.prime()}, root {grid.root()}), {tuning(grid, deepest)}")
+  Console.print("finished at {fit.width} mm wide and {fit.height} mm high")
+  print_map(grid.blocks(deepest, shortest))
+  print_batches(grid.cutting_list(deepest, shortest, kerf))
+}
+
+fn tuning(grid: Grid, deepest_mm: u32) -> Text {
+  if deepest_mm == 0 { return "flat, so not tuned" }
+  "tuned to {grid.design_frequency(F64(deepest_mm)).to_fixed(0)} Hz"
+}
+
+fn print_map(blocks: [List<u64>]) {
+  longest = blocks.filter_map(row => row.max()).max() else panic("a grid has a well")
+  digits = "{longest}".size
+  Console.print("\nblock lengths in mm")
+  for row in blocks {
+    Console.print(row.map(length => "{length}".pad_start(digits)).join(" "))
+  }
+}
+
+// The columns have room for the longest block and the largest count.
+fn print_batches(list: CuttingList) {
+  Console.print("\n        mm    blocks")
+  for batch in list.batches {
+    Console.print("{"{batch.length}".pad_start(10)} {"{batch.count}".pad_start(9)}")
+  }
+
+  Console.print("{list.timber} mm of timber in all")
+}
+
 fn usage() -> u8 {
   Log.line("usage: demo WELLS DEEPEST_MM, where both are whole numbers above 0")
+  Log.line("   or: demo WIDTH HEIGHT SIDE FIN DEEPEST SHORTEST KERF, all in whole millimeters")
   2
 }
 
 fn main() -> u8 {
-  [wells_arg, deepest_arg] = Env.args() else return usage()
+  args = Env.args()
+  if args.size == 7 {
+    var lengths = [u32(0); 7]
+    for i, arg in args {
+      number = arg.to_int() else return usage()
+      lengths[i] = u32.of(number) else return usage()
+    }
+
+    print_grid_plans(lengths)
+    return 0
+  }
+
+  [wells_arg, deepest_arg] = args else return usage()
   wells = wells_arg.to_int() else return usage()
   deepest = deepest_arg.to_int() else return usage()
   deepest_mm = u32.of(deepest) else return usage()

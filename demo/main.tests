@@ -25,3 +25,80 @@ test "the demo refuses bad arguments" {
   expect run(["5", each("0", "-1", "4294967296")]) == (2, "")
   expect run(["0", "80"]) == (1, "")
 }
+
+fn run_line(line: Str) -> (u8, Text) { run(line.words().map(word => "{word}")) }
+
+test "the demo prints a grid's plans" {
+  (code, printed) = run_line("200 150 45 3 90 10 3")
+  expect code == 0
+  expect printed.lines()[..11] == [
+    "3 rows by 4 columns (prime 13, root 2), tuned to 1759 Hz",
+    "finished at 195 mm wide and 147 mm high",
+    "",
+    "block lengths in mm",
+    "85 25 17 77",
+    "55 70 47 32",
+    "62 10 40 92",
+    "",
+    "        mm    blocks",
+    "        92         1",
+    "        85         1",
+  ]
+
+  expect printed.lines()[20..] == ["        10         1", "648 mm of timber in all"]
+}
+
+test "the map's columns line up, and a block of length 0 is only on the map" {
+  expect run_line("2 3 1 0 150 0 2").1.lines()[3..] == [
+    "block lengths in mm",
+    " 75  50",
+    " 25 100",
+    "  0 125",
+    "",
+    "        mm    blocks",
+    "       125         1",
+    "       100         1",
+    "        75         1",
+    "        50         1",
+    "        25         1",
+    "385 mm of timber in all",
+  ]
+}
+
+test "the demo prints the longest lengths exactly" {
+  expect run_line("2 1 1 0 4294967295 4294967295 4294967295").1.lines()[4..] == [
+    "4294967295 6442450942",
+    "",
+    "        mm    blocks",
+    "6442450942         1",
+    "4294967295         1",
+    "19327352827 mm of timber in all",
+  ]
+}
+
+test "a grid with a deepest cut of 0 has no frequency" {
+  (code, printed) = run_line("51 51 45 3 0 10 3")
+  expect code == 0
+  expect printed.lines()[0] == "1 row by 1 column (prime 2, root 1), flat, so not tuned"
+  expect printed.lines().last() == "13 mm of timber in all"
+}
+
+test "the demo refuses a bad length in any place" {
+  var arguments: List<Text> = ["200", "150", "45", "3", "90", "10", "3"]
+  expect run(copy arguments[..6]) == (2, "")
+  arguments[each(0..7)] = each("ten", "1.5", "-1", "4294967296")
+  expect run(arguments) == (2, "")
+}
+
+test "the demo says why a space is refused" {
+  (line, reason) = each(
+    ("600 600 0 3 90 10 3", "a well's side can't be 0"),
+    ("50 600 45 3 90 10 3", "not even one well fits in the space"),
+    ("10001 5 1 0 90 10 3", "more than 10,000 wells would fit along an edge"),
+  )
+
+  var log = FakeLog.new()
+  arguments = line.words().map(word => "{word}")
+  code = with Console = FakeStdout.new(), Log = edit log, Env = FakeEnv { arguments } { main() }
+  expect code == 1 and log.lines == ["error: {reason}"]
+}
