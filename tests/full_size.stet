@@ -1,5 +1,6 @@
 // Runs the package on as much work as SPEC.md speaks of, and checks each answer another way.
 import random
+import ../grids { Grid }
 import ../modular { Modulus }
 import ../primes
 import ../soundpanel { Panel }
@@ -12,20 +13,20 @@ WrongAnswer is Shown {
   fn text(self) -> Text { "wrong answer for {@about}" }
 }
 
-data TooSlow { about: Text, time: Duration }
+data TooSlow { about: Text, time: Duration, limit: Duration }
 
 TooSlow is Shown {
-  fn text(self) -> Text { "{@about} should take seconds, but took {@time}" }
+  fn text(self) -> Text { "{@about} should take under {@limit}, but took {@time}" }
 }
 
-// The work takes about a second at most, so this leaves room for a slow or busy machine.
+// The work takes a second or two at most, so this leaves room for a slow or busy machine.
 const time_limit = 20s
 
-fn check_time<E>(about: Str, work: fn() fails E) fails E | TooSlow {
+fn check_time<E>(about: Str, work: fn() fails E, limit: Duration = time_limit) fails E | TooSlow {
   start = Clock.monotonic()
   work()
   time = Clock.monotonic() - start
-  if time > time_limit { fail TooSlow { about, time } }
+  if time > limit { fail TooSlow { about, time, limit } }
 }
 
 fn wide_product(a: u64, b: u64, modulus: u64) -> u64 { a.mul_high(b).div_wide(a *% b, modulus).1 }
@@ -135,6 +136,57 @@ fn check_panel(wells: Int) {
   }
 }
 
+// No shape is further from a grid than 5,309 by 5,314, which is 14 away.
+fn check_choosing_grids() {
+  for edge in [1, 2, 5309, 5314, 9973, 10_000] {
+    for other in [1, 2, 5309, 5314, 9973, 10_000] {
+      (near, fit) = (Grid.near(edge, other), Grid.fit(u32(other), u32(edge), 1, 0))
+      if (near.rows - edge).abs() + (near.columns - other).abs() > 14
+          or fit.grid.rows > edge
+          or fit.grid.columns > other {
+        fail WrongAnswer { about: "the grids for {edge} by {other}" }
+      }
+    }
+  }
+}
+
+const longest: u32 = 0xffff_ffff
+
+// The block for a depth, when the deepest cut and the shortest block are as long as they can be.
+fn longest_block(depth: u64, wells: u64) -> u64 {
+  2 * u64(longest) - (2 * depth * longest + wells) / (2 * wells)
+}
+
+fn check_blocks(grid: Grid) {
+  blocks = grid.blocks(longest, longest)
+  wells = grid.rows * grid.columns
+  var power: u64 = 1
+  for k in 0..wells {
+    power = power * grid.root() % grid.prime()
+    if blocks[k % grid.rows][k % grid.columns] != longest_block(power, u64(wells)) {
+      fail WrongAnswer { about: "the block for well {k}" }
+    }
+  }
+}
+
+// With so deep a cut, no two blocks are the same length, so the list is as long as it can be.
+fn check_cutting_list(grid: Grid) {
+  list = grid.cutting_list(longest, longest, longest)
+  wells = grid.rows * grid.columns
+  var timber: u64 = 0
+  for i, batch in list.batches {
+    if batch.count != 1 or batch.length != longest_block(u64(i) + 1, u64(wells)) {
+      fail WrongAnswer { about: "line {i} of the cutting list" }
+    }
+
+    timber += batch.length + longest
+  }
+
+  if list.batches.size != wells or list.timber != timber {
+    fail WrongAnswer { about: "the cutting list's totals" }
+  }
+}
+
 fn main() {
   check_time("44 million products", () => {
     for n in [top, top - 58, top / 2 + 2, 0xffff_fffb] {
@@ -150,4 +202,9 @@ fn main() {
   for wells in 1..=2000 { check_panel(wells) }
   check_panel(5_000_000)
   check_panel(10_000_000)
+
+  check_time("choosing 72 grids", check_choosing_grids, limit: 1s)
+  largest = Grid.near(10_000, 10_000)
+  check_time("the largest grid's blocks", () => check_blocks(largest))
+  check_time("the largest grid's cutting list", () => check_cutting_list(largest))
 }
