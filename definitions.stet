@@ -82,3 +82,34 @@ pub spec fn has_each_residue_once(numbers: [u64], p: Int) -> Bool {
       any n in numbers { n == residue }
     }
 }
+
+// Whether a row panel can be folded into this many rows and columns.
+pub spec fn is_grid(rows: Int, columns: Int) -> Bool {
+  rows >= 1 and columns >= 1 and is_gcd(1, rows, columns) and is_prime_number(rows * columns + 1)
+}
+
+// The difference in rows plus the difference in columns. A shape is its rows and its columns.
+pub spec fn shape_distance(a: (Int, Int), b: (Int, Int)) -> Int {
+  max(a.0 - b.0, b.0 - a.0) + max(a.1 - b.1, b.1 - a.1)
+}
+
+// Whether shape a is at least as near to the wanted one as b is. In a tie it mustn't have more
+// wells, or as many wells and more rows.
+pub spec fn is_as_near_in_shape(wanted: (Int, Int), a: (Int, Int), b: (Int, Int)) -> Bool {
+  (a_distance, b_distance) = (shape_distance(a, wanted), shape_distance(b, wanted))
+  if a_distance != b_distance { return a_distance < b_distance }
+  if a.0 * a.1 != b.0 * b.1 { return a.0 * a.1 < b.0 * b.1 }
+  a.0 <= b.0
+}
+
+// Whether shape a has at least as many wells as b. In a tie it mustn't be less square, or as square
+// with more rows.
+pub spec fn is_as_large(a: (Int, Int), b: (Int, Int)) -> Bool {
+  (a_excess, b_excess) = (max(a.0 - a.1, a.1 - a.0), max(b.0 - b.1, b.1 - b.0))
+  if a.0 * a.1 != b.0 * b.1 { return a.0 * a.1 > b.0 * b.1 }
+  if a_excess != b_excess { return a_excess < b_excess }
+  a.0 <= b.0
+}
+
+// The length that a line of wells takes, with a fin between them and at each end.
+pub spec fn span(wells: Int, side: Int, fin: Int) -> Int { wells * side + (wells + 1) * fin }

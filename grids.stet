@@ -5,16 +5,27 @@
 
 pub module
 
-import ./shapes { Shape, largest_shape, max_edge, nearest_shape }
+import ./definitions {
+  is_as_large, is_as_near_in_shape, is_gcd, is_grid, span, twelve_rounds_suffice,
+}
+import ./primes
+import ./shapes { Shape, largest_shape, max_edge, max_found_edge, nearest_shape }
 import ./soundpanel { Panel, scaled }
+import ./trial_division { missed_a_factor }
 
 // A grid has the wells of its row panel. Its numbers of rows and columns share no factor above 1.
 pub type Grid { pub readonly rows: Int, pub readonly columns: Int, pub readonly panel: Panel }
-  where rows >= 1 and columns >= 1
+  where 1 <= rows <= max_found_edge and 1 <= columns <= max_found_edge
+  claim is_gcd(1, @rows, @columns) and @panel.prime == @rows * @columns + 1
+  claim primes.is_prime(@panel.prime)
+  claim if twelve_rounds_suffice() { @panel.is_sound() }
 
 pub Grid is Equal
 
 fn Grid.of_shape(shape: Shape) -> Grid {
+  proved require shape.makes_a_grid()
+  claim result.rows == shape.rows and result.columns == shape.columns
+
   panel = Panel.near(shape.rows * shape.columns) catch _ { panic("a grid's wells make a panel") }
   Grid { rows: shape.rows, columns: shape.columns, panel }
 }
@@ -31,6 +42,17 @@ InvalidShape is Shown {
 // goes to fewer wells, and then to fewer rows. You can ask for 1 to 10,000 of each, and may get a
 // few more than that. It takes no memory until you ask for its wells.
 pub fn Grid.near(rows: Int, columns: Int) -> Grid fails InvalidShape {
+  claim never panics except [primes.found_no_root, missed_a_factor]
+  claim terminates
+  claim succeeds == (1 <= rows <= 10_000 and 1 <= columns <= 10_000)
+  claim if succeeds {
+    every r: Int, c: Int {
+      if is_grid(r, c) {
+        is_as_near_in_shape((rows, columns), (result.rows, result.columns), (r, c))
+      }
+    }
+  }
+
   if not (1 <= rows <= max_edge and 1 <= columns <= max_edge) {
     fail InvalidShape { rows, columns }
   }
@@ -57,12 +79,37 @@ InvalidSpace is Shown {
 // are square, and a fin stands between them and along each outer edge. A tie goes to the smaller
 // difference between rows and columns, and then to fewer rows. All lengths are in one unit.
 pub fn Grid.fit(width: u32, height: u32, side: u32, fin: u32) -> FittedGrid fails InvalidSpace {
-  if side == 0 { fail :zero_side }
-  room = Shape { rows: wells_along(height, side, fin), columns: wells_along(width, side, fin) }
-  if room.rows == 0 or room.columns == 0 { fail :no_well_fits }
-  if room.rows > max_edge or room.columns > max_edge { fail :too_many_fit }
+  claim never panics except [primes.found_no_root, missed_a_factor]
+  claim terminates
+  claim if side == 0 {
+    fails :zero_side
+  } else if span(1, side, fin) > min(width, height) {
+    fails :no_well_fits
+  } else if span(10_001, side, fin) <= max(width, height) {
+    fails :too_many_fit
+  } else {
+    succeeds
+  }
 
-  grid = Grid.of_shape(largest_shape(room))
+  claim if succeeds {
+    result.width == span(result.grid.columns, side, fin) <= width
+      and result.height == span(result.grid.rows, side, fin) <= height
+  }
+
+  claim if succeeds {
+    every r: Int, c: Int {
+      if is_grid(r, c) and span(c, side, fin) <= width and span(r, side, fin) <= height {
+        is_as_large((result.grid.rows, result.grid.columns), (r, c))
+      }
+    }
+  }
+
+  if side == 0 { fail :zero_side }
+  (rows, columns) = (wells_along(height, side, fin), wells_along(width, side, fin))
+  if rows == 0 or columns == 0 { fail :no_well_fits }
+  if rows > max_edge or columns > max_edge { fail :too_many_fit }
+
+  grid = Grid.of_shape(largest_shape(Shape { rows, columns }))
   FittedGrid {
     grid,
     width: u32(grid.columns * (Int(side) + fin) + fin),
@@ -73,6 +120,10 @@ pub fn Grid.fit(width: u32, height: u32, side: u32, fin: u32) -> FittedGrid fail
 // Returns how many wells fit in a length. After the first fin, each takes a side and a fin.
 fn wells_along(length: u32, side: u32, fin: u32) -> Int {
   require side > 0
+  claim result >= 0
+  claim every wells: Int {
+    if wells >= 1 { (span(wells, side, fin) <= length) == (wells <= result) }
+  }
 
   if length < fin { 0 } else { Int(length - fin) / (Int(side) + fin) }
 }
