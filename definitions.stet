@@ -113,3 +113,10 @@ pub spec fn is_as_large(a: (Int, Int), b: (Int, Int)) -> Bool {
 
 // The length that a line of wells takes, with a fin between them and at each end.
 pub spec fn span(wells: Int, side: Int, fin: Int) -> Int { wells * side + (wells + 1) * fin }
+
+pub spec fn is_rectangle<T: Exact>(map: [List<T>], rows: Int, columns: Int) -> Bool {
+  map.size == rows and every row in map { row.size == columns }
+}
+
+// All the numbers on a map, row by row.
+pub spec fn cells(map: [List<u64>]) -> [u64] { map.flat_map(row => row) }

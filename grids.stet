@@ -6,11 +6,13 @@
 pub module
 
 import ./definitions {
-  is_as_large, is_as_near_in_shape, is_gcd, is_grid, span, twelve_rounds_suffice,
+  cells, has_each_residue_once, is_as_large, is_as_near_in_shape, is_gcd, is_grid, is_rectangle,
+  span, twelve_rounds_suffice,
 }
 import ./primes
+import ./proofs/folding { folding_reorders, places_differ, reordering_keeps_residues }
 import ./shapes { Shape, largest_shape, max_edge, max_found_edge, nearest_shape }
-import ./soundpanel { Panel, scaled }
+import ./soundpanel { Panel, nearest, root_is_not_primitive, scaled }
 import ./trial_division { missed_a_factor }
 
 // A grid has the wells of its row panel. Its numbers of rows and columns share no factor above 1.
@@ -134,10 +136,29 @@ pub fn Grid.root(self) -> u64 { @panel.root }
 
 // Returns the wells' depths before scaling, row by row. Each number from 1 to prime - 1 is there
 // exactly once.
-pub fn Grid.depths(self) -> List<List<u64>> { @fold(@panel.depths(), u64(0), depth => depth) }
+pub fn Grid.depths(self) -> List<List<u64>> {
+  claim never panics except [root_is_not_primitive]
+  claim terminates
+  claim is_rectangle(result, @rows, @columns)
+  claim every k in 0..@rows * @columns { result[k % @rows][k % @columns] == @panel.depth(k) }
+  claim has_each_residue_once(cells(result), @prime())
+
+  wells = @panel.depths()
+  map = @fold(wells, u64(0), depth => depth)
+  proof folding_reorders(wells, map, @rows, @columns)
+  proof reordering_keeps_residues(wells, cells(map), @prime())
+  map
+}
 
 // Returns how deep to cut each well, row by row. The cuts are those of `Panel.cut_depths`.
 pub fn Grid.cut_depths(self, deepest: u32) -> List<List<u32>> {
+  claim never panics except [root_is_not_primitive]
+  claim terminates
+  claim is_rectangle(result, @rows, @columns)
+  claim every k in 0..@rows * @columns {
+    result[k % @rows][k % @columns] == nearest(@panel.depth(k) * deepest, @rows * @columns)
+  }
+
   @fold(@panel.cut_depths(deepest), u32(0), cut => cut)
 }
 
@@ -149,8 +170,24 @@ inline fn Grid.fold<W: Plain, T: Plain>(
   blank: T,
   convert: fn(W) -> T,
 ) -> List<List<T>> {
+  proved require wells.size == @rows * @columns
+  claim is_rectangle(result, @rows, @columns)
+  claim every k, well in wells { identical(result[k % @rows][k % @columns], convert(well)) }
+
   var map = List.filled(@rows, List.filled(@columns, blank))
-  for k, well in wells { map[k % @rows][k % @columns] = convert(well) }
+  for k, well in wells {
+    invariant is_rectangle(map, @rows, @columns)
+    invariant every done in 0..k {
+      identical(map[done % @rows][done % @columns], convert(wells[done]))
+    }
+
+    prove every done in 0..k { done % @rows != k % @rows or done % @columns != k % @columns } by {
+      places_differ(@rows, @columns, done, k)
+    }
+
+    map[k % @rows][k % @columns] = convert(well)
+  }
+
   map
 }
 

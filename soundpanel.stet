@@ -94,7 +94,7 @@ pub simd fn Panel.depths(self) -> List<u64> {
 }
 
 // The checks that lead here are proved to pass for every sound panel.
-fn root_is_not_primitive(_panel: Panel) -> never {
+internal fn root_is_not_primitive(_panel: Panel) -> never {
   proved require not _panel.is_sound()
 
   panic("the root isn't primitive")
