@@ -7,13 +7,18 @@ pub module
 
 import ./definitions {
   cells, has_each_residue_once, is_as_large, is_as_near_in_shape, is_gcd, is_grid, is_rectangle,
-  span, twelve_rounds_suffice,
+  is_primitive_root, span, twelve_rounds_suffice,
 }
 import ./primes
-import ./proofs/folding { folding_reorders, places_differ, reordering_keeps_residues }
+import ./proofs/folding {
+  folding_reorders, is_reordering, places_differ, reordering_keeps_residues,
+}
+import ./proofs/orbits { powers_are_the_residues }
 import ./shapes { Shape, largest_shape, max_edge, max_found_edge, nearest_shape }
 import ./soundpanel { Panel, nearest, root_is_not_primitive, scaled }
 import ./trial_division { missed_a_factor }
+
+part proofs/blocks
 
 // A grid has the wells of its row panel. Its numbers of rows and columns share no factor above 1.
 pub type Grid { pub readonly rows: Int, pub readonly columns: Int, pub readonly panel: Panel }
@@ -199,10 +204,40 @@ pub fn Grid.design_frequency(self, deepest_mm: F64) -> F64 {
   @panel.design_frequency(deepest_mm)
 }
 
+// The length of the block for a well of this depth before scaling.
+pub spec fn Grid.block(self, depth: Int, deepest: u32, shortest: u32) -> u64 {
+  require 0 <= depth <= @rows * @columns
+  claim shortest <= result <= shortest + deepest
+
+  u64(shortest + deepest - nearest(depth * deepest, @rows * @columns))
+}
+
+// The blocks for the depths from 1 to `count`.
+pub spec fn Grid.blocks_by_depth(self, count: Int, deepest: u32, shortest: u32) -> [u64] {
+  require 0 <= count <= @rows * @columns
+  decreases count
+  claim result.size == count
+  claim every i in 0..count { result[i] == @block(i + 1, deepest, shortest) }
+
+  if count == 0 { return [] }
+  @blocks_by_depth(count - 1, deepest, shortest) + [@block(count, deepest, shortest)]
+}
+
 // Returns the length of the upright block to glue in each well's place, row by row. The deepest
 // well has the shortest block.
 pub fn Grid.blocks(self, deepest: u32, shortest: u32) -> List<List<u64>> {
-  @fold(@panel.cut_depths(deepest), u64(0), cut => block_length(cut, deepest, shortest))
+  claim never panics except [root_is_not_primitive]
+  claim terminates
+  claim is_rectangle(result, @rows, @columns)
+  claim every k in 0..@rows * @columns {
+    result[k % @rows][k % @columns] == @block(@panel.depth(k), deepest, shortest)
+  }
+
+  claim is_permutation(@blocks_by_depth(@rows * @columns, deepest, shortest), cells(result))
+
+  map = @fold(@panel.cut_depths(deepest), u64(0), cut => block_length(cut, deepest, shortest))
+  proof map_has_each_depths_block(self, map, deepest, shortest)
+  map
 }
 
 fn block_length(cut: u32, deepest: u32, shortest: u32) -> u64 {
@@ -217,9 +252,27 @@ pub data Batch { length: u64, count: Int }
 // The timber is the blocks' lengths, plus one kerf for each block.
 pub data CuttingList { batches: List<Batch>, timber: u64 }
 
+// Whether it lists exactly these blocks, apart from those of length 0, and the timber for them.
+pub spec fn CuttingList.is_for(self, blocks: [u64], kerf: u32) -> Bool {
+  (every i in 0..@batches.size {
+    every j in 0..i { @batches[j].length > @batches[i].length }
+  })
+    and (every batch in @batches {
+      batch.length > 0 and batch.count > 0 and batch.count == blocks.count_of(batch.length)
+    })
+    and (every length in blocks {
+      length == 0 or any batch in @batches { batch.length == length }
+    })
+    and @timber == blocks.sum(length => if length == 0 { 0 } else { length + kerf })
+}
+
 // Lists each length in `blocks(deepest, shortest)` once, longest first, and leaves off a length of
 // 0. The kerf is the width of the saw's cut.
 pub fn Grid.cutting_list(self, deepest: u32, shortest: u32, kerf: u32) -> CuttingList {
+  claim never panics
+  claim terminates
+  claim result.is_for(@blocks_by_depth(@rows * @columns, deepest, shortest), kerf)
+
   wells = @panel.well_count()
   var batches = List<Batch>(), timber: u64 = 0
   batches.reserve(min(wells, Int(deepest) + 1))
@@ -227,6 +280,14 @@ pub fn Grid.cutting_list(self, deepest: u32, shortest: u32, kerf: u32) -> Cuttin
   // Each depth is in the grid once, and a deeper well never has a longer block. So this meets the
   // blocks in order, with no map to make or sort.
   for depth in 1..wells + 1 {
+    invariant timber <= (depth - 1) * 3 * u32.max_value()
+    invariant CuttingList { batches, timber }.is_for(
+      @blocks_by_depth(depth - 1, deepest, shortest),
+      kerf,
+    )
+    invariant every batch in batches { batch.length >= @block(depth - 1, deepest, shortest) }
+
+    proof deeper_is_no_longer(self, depth, deepest, shortest)
     length = block_length(scaled(u64(depth), wells, deepest), deepest, shortest)
     if length == 0 { continue }
 
@@ -239,4 +300,14 @@ pub fn Grid.cutting_list(self, deepest: u32, shortest: u32, kerf: u32) -> Cuttin
   }
 
   CuttingList { batches, timber }
+}
+
+pub proof fn list_has_the_blocks_on_the_map(grid: Grid, deepest: u32, shortest: u32, kerf: u32) {
+  spec list = grid.cutting_list(deepest, shortest, kerf)
+  claim if grid.blocks(deepest, shortest) returns map { list.is_for(cells(map), kerf) }
+
+  if grid.blocks(deepest, shortest) returns map {
+    spec by_depth = grid.blocks_by_depth(grid.rows * grid.columns, deepest, shortest)
+    order_of_blocks_is_ignored(list, by_depth, cells(map), kerf)
+  }
 }

@@ -239,7 +239,7 @@ inline fn Panel.first_powers(self, count: Size) -> Row {
 pub simd fn Panel.cut_depths(self, deepest: u32) -> List<u32> {
   claim never panics except [root_is_not_primitive]
   claim terminates
-  claim result.size == @well_count()
+  claim result.size == @well_count() and is_primitive_root(@root, @prime)
   claim every cut in result { cut <= deepest }
   claim every well, cut in result { is_within_half(cut, @depth(well) * deepest, @well_count()) }
   claim every well, cut in result { cut == nearest(@depth(well) * deepest, @well_count()) }
