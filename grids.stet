@@ -10,9 +10,7 @@ import ./definitions {
   is_primitive_root, span, twelve_rounds_suffice,
 }
 import ./primes
-import ./proofs/folding {
-  folding_reorders, is_reordering, places_differ, reordering_keeps_residues,
-}
+import ./proofs/folding { folding_reorders, is_reordering, places_differ }
 import ./proofs/orbits { powers_are_the_residues }
 import ./shapes { Shape, largest_shape, max_edge, max_found_edge, nearest_shape }
 import ./soundpanel { Panel, nearest, root_is_not_primitive, scaled }
@@ -151,7 +149,6 @@ pub fn Grid.depths(self) -> List<List<u64>> {
   wells = @panel.depths()
   map = @fold(wells, u64(0), depth => depth)
   proof folding_reorders(wells, map, @rows, @columns)
-  proof reordering_keeps_residues(wells, cells(map), @prime())
   map
 }
 
@@ -302,12 +299,8 @@ pub fn Grid.cutting_list(self, deepest: u32, shortest: u32, kerf: u32) -> Cuttin
   CuttingList { batches, timber }
 }
 
+// The list is made without the map, so this is what ties the two together.
 pub proof fn list_has_the_blocks_on_the_map(grid: Grid, deepest: u32, shortest: u32, kerf: u32) {
   spec list = grid.cutting_list(deepest, shortest, kerf)
   claim if grid.blocks(deepest, shortest) returns map { list.is_for(cells(map), kerf) }
-
-  if grid.blocks(deepest, shortest) returns map {
-    spec by_depth = grid.blocks_by_depth(grid.rows * grid.columns, deepest, shortest)
-    order_of_blocks_is_ignored(list, by_depth, cells(map), kerf)
-  }
 }

@@ -104,14 +104,8 @@ internal fn largest_shape(room: Shape) -> Shape {
   var best = Shape { rows: 1, columns: 1 }
   for rows in reverse 1..room.rows + 1 {
     invariant best.makes_a_grid() and best.rows <= room.rows and best.columns <= room.columns
-    invariant every r in rows..=room.rows {
-      every c in 1..=room.columns {
-        if is_grid(r, c) { is_as_large((best.rows, best.columns), (r, c)) }
-      }
-    }
 
     for columns in reverse 1..room.columns + 1 {
-      invariant best.makes_a_grid() and best.rows <= room.rows and best.columns <= room.columns
       invariant every r in rows..=room.rows {
         every c in 1..=room.columns {
           if is_grid(r, c) and (r > rows or c >= columns) {

@@ -7,6 +7,7 @@ proof fn deeper_is_no_longer(grid: Grid, depth: Int, deepest: u32, shortest: u32
   claim grid.block(depth, deepest, shortest) <= grid.block(depth - 1, deepest, shortest)
 }
 
+// A primitive root's powers reorder the depths, and folding reorders them again.
 proof fn map_has_each_depths_block(grid: Grid, map: [List<u64>], deepest: u32, shortest: u32) {
   spec (count, panel) = (grid.rows * grid.columns, grid.panel)
   spec by_depth = grid.blocks_by_depth(count, deepest, shortest)
@@ -23,16 +24,4 @@ proof fn map_has_each_depths_block(grid: Grid, map: [List<u64>], deepest: u32, s
   powers_are_the_residues(depths, panel.root, panel.prime)
   is_reordering(by_well, by_depth, depths.map(depth => depth - 1))
   folding_reorders(by_well, map, grid.rows, grid.columns)
-  permutation_transitive(by_depth, by_well, cells(map))
-}
-
-proof fn order_of_blocks_is_ignored(list: CuttingList, a: [u64], b: [u64], kerf: u32) {
-  require is_permutation(a, b), list.is_for(a, kerf)
-  claim list.is_for(b, kerf)
-
-  permutation_has_same_items(a, b)
-  permutation_sum(a, b, length => if length == 0 { 0 } else { length + kerf })
-  prove every batch in list.batches { batch.count == b.count_of(batch.length) } by {
-    permutation_count_of(a, b, batch.length)
-  }
 }

@@ -1,7 +1,6 @@
 // Why folding a row into a grid only reorders its wells.
 
-import ../definitions { cells, has_each_residue_once, is_gcd, is_rectangle }
-import ./remainders
+import ../definitions { cells, is_gcd, is_rectangle }
 
 // Euclid's algorithm takes a and b down to 1, and m divides q times each number on the way.
 proof fn coprime_factors_cancel(a: Int, b: Int, q: Int, m: Int) {
@@ -9,19 +8,7 @@ proof fn coprime_factors_cancel(a: Int, b: Int, q: Int, m: Int) {
   decreases b
   claim q % m == 0
 
-  if a % b == 0 {
-    prove b % b == 0
-    prove b == 1
-  } else {
-    prove every d in 1..=a % b {
-      if b % d == 0 and a % b % d == 0 { d <= 1 }
-    } by {
-      remainders.divides_combination(d, b, a / b, a % b, 1)
-    }
-
-    remainders.divides_combination(m, a * q, 1, b * q, -(a / b))
-    coprime_factors_cancel(b, a % b, q, m)
-  }
+  if a % b != 0 { coprime_factors_cancel(b, a % b, q, m) }
 }
 
 // No two wells go in the same place. This is half of the Chinese remainder theorem.
@@ -31,14 +18,14 @@ pub proof fn places_differ(rows: Int, columns: Int, low: Int, high: Int) {
 
   if low % rows == high % rows and low % columns == high % columns {
     spec turns = high / rows - low / rows
-    prove high - low == rows * turns
-    prove 0 < turns < columns
-    division_is_unique(rows * turns, columns, high / columns - low / columns, 0)
-    division_is_unique(columns * turns, columns, turns, 0)
+
+    // Columns would divide rows * turns, and so turns, which is too small for that.
+    prove high - low == rows * turns and 0 < turns < columns
     coprime_factors_cancel(rows, columns, turns, columns)
   }
 }
 
+// Where each place on a map is, once its rows are joined.
 proof fn cells_by_place(map: [List<u64>], rows: Int, columns: Int) {
   require is_rectangle(map, rows, columns)
   decreases map.size
@@ -47,15 +34,7 @@ proof fn cells_by_place(map: [List<u64>], rows: Int, columns: Int) {
     every c in 0..columns { cells(map).get(r * columns + c) == map[r][c] }
   }
 
-  if rows > 0 {
-    cells_by_place(map[..rows - 1], rows - 1, columns)
-    prove cells(map) == cells(map[..rows - 1]) + map[rows - 1]
-  }
-}
-
-proof fn distinct_items_count_once(places: [Int], n: Int) {
-  require places.all_distinct(place => place)
-  claim places.count_of(n) == Int(places.has(n))
+  if rows > 0 { cells_by_place(map[..rows - 1], rows - 1, columns) }
 }
 
 // If each item of a has its own place in b, and b has no others, then b is a in another order.
@@ -67,12 +46,7 @@ pub proof fn is_reordering(a: [u64], b: [u64], places: [Int]) {
   spec in_order = range_list(0, b.size)
   pigeonhole_in_range(places, place => place, 0, b.size)
   prove every n in places + in_order { places.count_of(n) == in_order.count_of(n) } by {
-    distinct_items_count_once(places, n)
-    distinct_items_count_once(in_order, n)
-    prove 0 <= n < b.size
     prove in_order[n] == n
-    prove in_order.has(n)
-    prove places.has(n)
   }
 
   permutation_map(places, in_order, place => b.get(place) else 0)
@@ -80,6 +54,7 @@ pub proof fn is_reordering(a: [u64], b: [u64], places: [Int]) {
   prove in_order.map(place => b.get(place) else 0) == b
 }
 
+// There are as many places as wells, and no two wells share one.
 pub proof fn folding_reorders(wells: [u64], map: [List<u64>], rows: Int, columns: Int) {
   require rows > 0, columns > 0, is_gcd(1, rows, columns)
   require wells.size == rows * columns, is_rectangle(map, rows, columns)
@@ -92,17 +67,7 @@ pub proof fn folding_reorders(wells: [u64], map: [List<u64>], rows: Int, columns
     every low in 0..high { places[high] != places[low] }
   } by {
     places_differ(rows, columns, low, high)
-    division_is_unique(places[low], columns, low % rows, low % columns)
-    division_is_unique(places[high], columns, high % rows, high % columns)
   }
 
   is_reordering(wells, cells(map), places)
-}
-
-pub proof fn reordering_keeps_residues(a: [u64], b: [u64], p: Int) {
-  require is_permutation(a, b), has_each_residue_once(a, p)
-  claim has_each_residue_once(b, p)
-
-  permutation_has_same_items(a, b)
-  permutation_distinct(a, b, n => Int(n))
 }
