@@ -42,6 +42,9 @@ fn expect_nearest(rows: Int, columns: Int) {
   grid = Grid.near(rows, columns)
   expect grid.shape() == plain.nearest_grid(rows, columns)
   expect grid.prime() == u64(grid.rows * grid.columns + 1)
+
+  row = Panel.near(grid.rows * grid.columns)
+  expect grid.root() == row.root and grid.design_frequency(90.5) == row.design_frequency(90.5)
 }
 
 test "every small shape gives the grid that a plain search finds" {
