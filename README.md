@@ -1,6 +1,6 @@
 # soundpanel
 
-A wall panel scatters sound if its row of wells has depths that follow the powers of a primitive root modulo a prime. This Stet package designs such panels. It also gives you the arithmetic behind them: integers in Montgomery form for any odd 64-bit modulus above 1, and an exact primality test. It uses no ports and no other packages.
+A wall panel scatters sound if its row of wells has depths that follow the powers of a primitive root modulo a prime. This Stet package designs such panels, and folds them into grids that scatter sound both ways. It also gives you the arithmetic behind them: integers in Montgomery form for any odd 64-bit modulus above 1, and an exact primality test. It uses no ports and no other packages.
 
 ## Using it
 
@@ -46,6 +46,39 @@ fn main() {
 
 The time that a call takes depends on its values, so don't use this for secrets.
 
+## Grids
+
+A grid's numbers of rows and columns share no factor, and their product plus one is prime. Counting from 0, well k of that prime's row panel goes in row k mod rows and column k mod columns.
+
+```stet
+import workshop/soundpanel/grids { Grid }
+
+fn main() {
+  grid = Grid.near(3, 4)
+  Console.print("{grid.depths()}")  // [[2, 10, 11, 3], [6, 4, 7, 9], [5, 12, 8, 1]]
+  Console.print("{grid.blocks(4, 0)}")  // [[3, 1, 0, 3], [2, 3, 2, 1], [2, 0, 1, 4]]
+
+  list = grid.cutting_list(deepest: 4, shortest: 0, kerf: 1)
+  for batch in list.batches { Console.print("{batch.count} of {batch.length}") }  // 1 of 4, …
+  Console.print("{list.timber}")  // 32
+
+  fit = Grid.fit(width: 626, height: 579, side: 45, fin: 3)
+  Console.print("{fit.grid.rows} by {fit.grid.columns}, {fit.width} wide")  // 8 by 11, 531 wide
+}
+```
+
+The lengths that you give are u32s, all in one unit. Blocks and timber come back as u64s, since they can be larger.
+
+| Call | What it does |
+|-|-|
+| `Grid.near(rows, columns)` | Finds the grid with the least difference in rows plus difference in columns. A tie goes to fewer wells, and then fewer rows. It fails unless each is from 1 to 10,000, though the grid may have a few more. |
+| `Grid.fit(width, height, side, fin)` | Finds the `grid` with the most wells that fits, and its finished `width` and `height`. Columns run across the width, and n wells take n sides and n + 1 fins. A tie goes to the smaller difference between rows and columns, and then fewer rows. It fails with `:zero_side`, or else `:no_well_fits`, or else `:too_many_fit` if over 10,000 would along an edge. |
+| `grid.rows`, `grid.columns`, `grid.prime()`, `grid.root()`, `grid.panel` | Give its shape, its prime and root, and the row panel that it's folded from. |
+| `grid.depths()`, `grid.cut_depths(deepest)` | Give the row panel's depths or cuts, as a list of rows. They take 16 and 8 bytes a well while they work, and half that afterward. |
+| `grid.design_frequency(deepest_mm)` | Gives the row panel's frequency. The depth has to be above 0. |
+| `grid.blocks(deepest, shortest)` | Gives the length of the block to glue in each well's place, as a list of rows. That's the shortest plus the deepest, less the well's cut. It takes 12 bytes a well while it works, and 8 afterward. |
+| `grid.cutting_list(deepest, shortest, kerf)` | Gives `batches`, with each `length` above 0 once, longest first, and its `count`. `timber` is those blocks' lengths plus a kerf for each. It takes 16 bytes a batch. |
+
 ## The demo
 
 It takes a rough number of wells and the deepest cut in millimeters, and prints a cutting list.
@@ -63,6 +96,26 @@ well    mm
    6    15  #######
 ```
 
+Given a space's width and height, the side, the fin, the deepest cut, the shortest block and the kerf, all in millimeters, it prints the plans for a grid.
+
+```text
+$ tmp/demo 200 150 45 3 4 0 1
+3 rows by 4 columns (prime 13, root 2), tuned to 39577 Hz
+finished at 195 mm wide and 147 mm high
+
+block lengths in mm
+3 1 0 3
+2 3 2 1
+2 0 1 4
+
+        mm    blocks
+         4         1
+         3         3
+         2         3
+         1         3
+32 mm of timber in all
+```
+
 ## Speed
 
 These are from one core of a Xeon with AVX-512. To get your own, run `stet build bench/main.stet -o tmp/bench && tmp/bench`.
@@ -75,6 +128,8 @@ These are from one core of a Xeon with AVX-512. To get your own, run `stet build
 | 100,000 tests of 64-bit primes | 0.10 s |
 | The depths of a panel with 10,000,000 wells | 0.012 s |
 | Factoring a product of two 32-bit primes, which is the slowest case | 0.14 s |
+
+Choosing a grid takes under a millisecond. The largest is 9,999 by 10,000, and its depths, cuts, blocks and cutting list take up to about a second and 1.6 GB each. The demo takes 30 s to print its plans with the longest lengths, which come to 3 GB.
 
 bench/load.stet is a longer run that mixes all of those with lists, over 1,000 moduli. It takes 1.9 s, or 2.7 s with only AVX2. It needs 120 MB, nearly all of it for the depths and cuts of its largest panel.
 
@@ -90,23 +145,28 @@ The claims are at the top of each function, and the mathematics that they name i
 - An inverse's product with the number is 1. A number is refused only if it has no inverse, and the refusal names its greatest common divisor with the modulus.
 - `is_prime` calls every prime prime. Anything else that it calls prime passes the plain Miller-Rabin test for all twelve bases.
 - `nearest_prime` and `Panel.near` choose the closest number that `is_prime` accepts, and the smaller one in a tie. `primitive_root` refuses exactly the numbers that `is_prime` does, and no number below its answer is a primitive root.
-- `Modulus.new`, the conversions, the arithmetic, `is_prime` and `nearest_prime` never panic, unless you mix moduli or sizes, or index past the end.
+- A grid's rows and columns share no factor, and their product plus one is its panel's prime, which `is_prime` accepts.
+- `Grid.near` and `Grid.fit` refuse just what the table says, and `Grid.fit` gives the right reason. No grid is nearer to your shape, or wins a tie. A grid for your space fits it at exactly its finished size, and none that fits has more wells, or wins a tie.
+- `Modulus.new`, the conversions, the arithmetic, `is_prime`, `nearest_prime` and `cutting_list` never panic, unless you mix moduli or sizes, or index past the end.
 
 **Proved, if twelve bases are enough.** That no composite below 2^64 passes them all is a published result (Sorenson and Webster, 2017), which isn't proved here. The claims that need it say `if twelve_rounds_suffice()`.
 - No composite is called prime.
 - Once it has factored p - 1, `primitive_root(p)` always finds a root, and that root is primitive.
-- A panel's prime is prime, and its root is primitive.
+- A panel's or a grid's prime is prime, and its root is primitive.
 
 **Proved for every call that returns.** These calls always end, and are proved to panic in no other way than is said here.
 - The depths are the root's powers in order, and have each nonzero residue exactly once. No cut is deeper than you allowed, and each is its exact proportion to the nearest unit, with halves going up. `depths()` and `cut_depths()` check the root on every call, and panic if it isn't primitive. That check is proved to pass if twelve bases are enough.
-- The product of `prime_factors(n)` is n. That the factors are in order and pass `is_prime` is **checked on every call**. It panics if its search has missed one, and then so do `primitive_root` and `Panel.near`, which call it. It also panics for 0.
-- Those two would also panic if they found no root, which is proved not to happen if twelve bases are enough.
+- A grid has each of its panel's depths and cuts in the right place, and each nonzero residue exactly once. Each block's length is exact. These three calls make the same check of the root.
+- The cutting list has exactly the blocks on the map, apart from those of length 0, with each length once and the longest first. Its timber is exact.
+- The product of `prime_factors(n)` is n. That the factors are in order and pass `is_prime` is **checked on every call**. It panics if its search has missed one, and then so do `primitive_root`, `Panel.near`, `Grid.near` and `Grid.fit`, which call it. It also panics for 0.
+- Those four would also panic if they found no root, which is proved not to happen if twelve bases are enough.
 
 Running out of memory is outside all of the proofs.
 
 **Only tested.**
 - That a turn of trial division's wheel notices a least factor, and raises no alarm before it, which the claims call `turns_are_exact()`. Given that, the search is proved to miss no factor, and so not to panic. A turn tries 480 large divisors in floating point. Its two formulas for a quotient are proved to be within 0.4, but the prover can't follow the conversion of n to a float, or the exact roundings that then test a divisor. Turns are compared with integer division, and factors with brute force and with products of known primes of every width.
 - The design frequency, by a worked example, and by the deepest echo's delay in panels of every size.
-- The speed. test/full_size.sh fails if 44 million products or 100,000 large primes take over 20 seconds. The times above are only measured, by the programs in bench/.
+- That a grid has the same root and frequency as the row panel for its prime, and what the demo prints.
+- The speed. test/full_size.sh fails if 44 million products, 100,000 large primes, or the largest grid's blocks or cutting list take over 20 seconds, or if choosing 72 grids takes over one. The times above are only measured, by the programs in bench/, or for grids by hand.
 
-The tests also cover what's proved, in case a claim says the wrong thing. They compare the package with plain versions at the edges of the range and on random words. test/full_size.sh does that in optimized builds, with and without AVX-512: 44 million products, a sieve up to 10 million, GNU factor's count of the primes among the top 4.5 million u64s, composites that fool fewer bases, and panels of up to 10 million wells.
+The tests also cover what's proved, in case a claim says the wrong thing. They compare the package with plain versions at the edges of the range and on random words. test/full_size.sh does that in optimized builds, with and without AVX-512: 44 million products, a sieve up to 10 million, GNU factor's count of the primes among the top 4.5 million u64s, composites that fool fewer bases, panels of up to 10 million wells, and the largest grid.

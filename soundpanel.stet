@@ -4,7 +4,8 @@
 //     panel = Panel.near(6)  // Its prime is 7, and its root is 3.
 //     panel.depths()  // [3, 2, 6, 4, 5, 1]
 //
-// The arithmetic is in the modules `modular` and `primes`, which are useful by themselves.
+// The module `grids` folds a row into a grid. The arithmetic is in the modules `modular` and
+// `primes`, which are useful by themselves.
 
 pub module
 
