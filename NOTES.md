@@ -1,7 +1,7 @@
 # Notes
 
 ## Open questions
-- **What should the demo do for a grid whose deepest cut is 0?** Any length may be 0, but a frequency needs a depth above 0. So it prints the map and the cutting list, and says that the grid is flat in place of a frequency. For a row it still refuses that depth.
+- **What if the deepest cut isn't a multiple of the step?** The nearest multiple can then be deeper than you allowed: with a deepest cut of 90 in steps of 20, the deepest well would get 100. Rule 6 forbids that, so such a well gets the deepest multiple that's allowed, here 80. That can be more than half a step from its exact depth, but is less than a whole one. Blocks and the frequency still go by the deepest cut that you gave, so no block is then as short as your shortest. Would you rather have such a step refused?
 
 ## Rules that must always hold
 1. Sums, products and powers are what ordinary wide arithmetic and a remainder would give, for every odd modulus from 3 to 2^64 - 1.
@@ -9,7 +9,7 @@
 3. No composite is ever called prime, and no prime is called composite.
 4. Before scaling, my panel has every nonzero residue as a depth exactly once.
 5. No other panel is closer to the number of wells that I asked for.
-6. No well is cut deeper than I allowed, or more than half a unit from its exact depth.
+6. No well is cut deeper than I allowed, with or without a step. Nor is it more than half a unit from its exact depth, or half a step if I gave one, unless the nearest multiple of my step is deeper than I allowed.
 7. Tens of millions of multiplications, or a hundred thousand large primality tests, take seconds.
 8. Before scaling, my grid has every nonzero residue as a depth exactly once.
 9. No other grid is closer to the shape that I asked for.
@@ -17,6 +17,8 @@
 11. The cutting list has exactly the blocks on the map, apart from those of length 0.
 12. Every length that comes back is exact, even above 4,294,967,295.
 13. Choosing a grid takes well under a second, and the largest grid's blocks or cutting list take seconds.
+14. With a step, every cut is a multiple of it.
+15. A step of 1 gives the same answers as no step.
 
 ## Other rules
 - There's no well of depth zero, so a panel for the prime p has p - 1 wells.
@@ -24,6 +26,9 @@
 - The first well's depth is the root itself, and the last well's is 1. The root is the least one, so a request always gives the same panel.
 - Asking for one well gives the panel for the prime 2, whose only depth is 1.
 - A cut that's exactly halfway between two units rounds up. A coarse unit can make cuts equal, or 0.
+- I can give a step from 1 to 4,294,967,295 for a row panel's cuts, and for a grid's cuts, blocks and cutting list. A step of 0 is refused, and I'm told why.
+- With a step, a cut is the multiple that's nearest to the well's exact depth, of those that are no deeper than I allowed. Of two that are equally near, I get the deeper. It's rounded only once. A step above the deepest cut makes every cut 0.
+- The shortest block and the kerf needn't be multiples of the step. The design frequency and the demo's bars take no notice of it.
 - The design frequency takes sound to travel at 343 m/s, and a depth of p before scaling to be half a wavelength.
 - Asking for more depths than memory holds stops the program as out of memory.
 - 0 to the power 0 is 1.
@@ -32,5 +37,6 @@
 - By shape, I ask for 1 to 10,000 rows and columns, or I'm refused. The closest grid has the least difference in rows plus difference in columns, and may have a side above 10,000. A tie goes to fewer wells, and then to fewer rows.
 - By space, columns run across the width, and n wells take n sides and n + 1 fins. A tie goes to the smaller difference between rows and columns, and then to fewer rows.
 - A space is refused if the side is 0, or else if not even one well fits, or else if more than 10,000 would fit along either edge. I'm told which.
-- A block's length is the shortest block plus the deepest cut, less its well's cut.
+- A block's length is the shortest block plus the deepest cut that I gave, less its well's cut.
 - The cutting list gives each length once, longest first. Its timber is the listed blocks' lengths plus one kerf for each, so a block of length 0 takes no kerf.
+- For a grid whose deepest cut is 0, the demo prints the plans and says that it's flat, in place of a frequency. For a row it refuses that depth.
