@@ -234,19 +234,56 @@ inline fn Panel.first_powers(self, count: Size) -> Row {
   row
 }
 
+// A length that every cut is a multiple of, in the same unit as the cuts.
+pub type Step { pub readonly length: u32 } where length > 0
+
+pub Step is Equal
+
+// This is the step wherever none is given.
+pub const unit_step: Step = Step { length: 1 }
+
+pub data ZeroStep {}
+
+ZeroStep is Shown {
+  fn text(self) -> Text {
+    "a step can't be 0, since every cut has to be a multiple of it"
+  }
+}
+
+pub fn Step.new(length: u32) -> Step fails ZeroStep {
+  claim never panics
+  claim succeeds == (length > 0)
+  claim if succeeds { result.length == length }
+
+  if length == 0 { fail ZeroStep {} }
+  Step { length }
+}
+
 // Returns how deep to cut each well, so that the deepest is `deepest` and the rest are in
 // proportion. The unit is yours, such as millimeters or 32nds of an inch. Each depth is rounded to
-// the nearest unit, with halves going up, so a coarse unit can make wells equal or 0.
-pub simd fn Panel.cut_depths(self, deepest: u32) -> List<u32> {
+// the nearest multiple of the step, with halves going up, so a coarse step can make wells equal or
+// 0. If that multiple is deeper than `deepest`, the well gets the one before it.
+pub simd fn Panel.cut_depths(self, deepest: u32, step: Step = unit_step) -> List<u32> {
   claim never panics except [root_is_not_primitive]
   claim terminates
   claim result.size == @well_count() and is_primitive_root(@root, @prime)
   claim every cut in result { cut <= deepest }
-  claim every well, cut in result { is_within_half(cut, @depth(well) * deepest, @well_count()) }
-  claim every well, cut in result { cut == nearest(@depth(well) * deepest, @well_count()) }
+  claim every well, cut in result {
+    cut == stepped_cut(@depth(well), @well_count(), deepest, step)
+  }
+
+  claim if step.length == 1 {
+    every well, cut in result { is_within_half(cut, @depth(well) * deepest, @well_count()) }
+  }
+
+  claim if step.length == 1 {
+    every well, cut in result { cut == nearest(@depth(well) * deepest, @well_count()) }
+  }
 
   wells = @well_count()
-  if not @suits_rows() { return @map_singly(depth => scaled(depth, wells, deepest)) }
+  if step.length > 1 or not @suits_rows() {
+    return @map_singly(depth => scaled(depth, wells, deepest, step))
+  }
 
   scale = Scale.new(deepest, u32(wells))
   @map_in_rows(u32(0), depth => scale.cut(depth))
@@ -264,7 +301,7 @@ inline fn Scale.new(deepest: u32, wells: u32) -> Scale {
   Scale { whole: deepest / wells, fraction: Fraction.new(deepest % wells, wells) }
 }
 
-// Does what `scaled` does, in a way that suits vectors.
+// Does what `scaled` does for a step of 1, in a way that suits vectors.
 inline fn Scale.cut(self, depth: u32) -> u32 {
   spec wells = @fraction.denominator
   claim if depth <= wells and @deepest() <= u32.max_value() {
@@ -279,14 +316,25 @@ inline fn Scale.cut(self, depth: u32) -> u32 {
   depth *% @whole +% @fraction.nearest(depth)
 }
 
-// Returns depth * deepest / wells, to the nearest whole number.
-internal fn scaled(depth: u64, wells: Size, deepest: u32) -> u32 {
+// Returns depth * deepest / wells, to the nearest multiple of the step that isn't above `deepest`.
+internal fn scaled(depth: u64, wells: Size, deepest: u32, step: Step = unit_step) -> u32 {
   require depth <= wells, wells > 0
   claim result <= deepest
-  claim is_within_half(result, depth * deepest, wells)
-  claim result == nearest(depth * deepest, wells)
+  claim result == stepped_cut(depth, wells, deepest, step)
+  claim if step.length == 1 { is_within_half(result, depth * deepest, wells) }
+  claim if step.length == 1 { result == nearest(depth * deepest, wells) }
 
-  u32((2 * i128(depth) * deepest + wells) / (2 * wells))
+  divisor = i128(wells) * step.length
+  cut = (2 * i128(depth) * deepest + divisor) / (2 * divisor) * step.length
+  u32(if cut > deepest { cut - step.length } else { cut })
+}
+
+// The cut for a well of this depth before scaling. It's the nearest number of steps, or else as
+// many as there's room for.
+pub spec fn stepped_cut(depth: Int, wells: Int, deepest: u32, step: Step) -> Int {
+  require wells > 0
+
+  min(nearest(depth * deepest, wells * step.length), deepest / step.length) * step.length
 }
 
 // The whole number that's nearest to numerator / denominator, with halves going up.

@@ -82,6 +82,51 @@ test "cuts agree with the plain version where a depth outgrows 16 bits" {
   expect_plain_cuts(Panel.near(each(65_536, 65_538)), 0xffff_ffff)
 }
 
+test "cuts in steps are the nearest multiples, and the deeper one in a tie" {
+  panel = Panel.near(6)
+  expect panel.cut_depths(90, Step.new(10)) == [50, 30, 90, 60, 80, 20]
+  expect panel.cut_depths(90, Step.new(90)) == [90, 0, 90, 90, 90, 0]
+  expect panel.cut_depths(90, Step.new(1)) == [45, 30, 90, 60, 75, 15]
+}
+
+test "a step of 0 is refused" { expect Step.new(0) fails ZeroStep {} }
+
+// Rounding 27, 33 and 7 again would give 28, 34 and 8.
+test "a cut in steps is rounded only once" {
+  panel = Panel.near(6)
+  expect panel.cut_depths(40, Step.new(2)) == [20, 14, 40, 26, 34, 6]
+  expect panel.cut_depths(40) == [20, 13, 40, 27, 33, 7]
+}
+
+test "a well whose nearest multiple is too deep gets the one before it" {
+  panel = Panel.near(6)
+  expect panel.cut_depths(90, Step.new(20)) == [40, 40, 80, 60, 80, 20]
+  expect panel.cut_depths(90, Step.new(50)) == [50, 50, 50, 50, 50, 0]
+  expect panel.cut_depths(each(0, 90), Step.new(each(91, 0xffff_ffff))) == [0, 0, 0, 0, 0, 0]
+
+  // The nearest multiple for the deeper well is 2^32.
+  expect Panel.near(2).cut_depths(0xffff_ffff, Step.new(1 << 31)) == [1 << 31, 1 << 31]
+}
+
+fn expect_plain_stepped_cuts(panel: Panel, deepest: u32, step: u32) {
+  (cuts, wells) = (panel.cut_depths(deepest, Step.new(step)), u64(panel.well_count()))
+  expect cuts.all(cut => cut <= deepest and cut % step == 0)
+  expect cuts == panel.depths().map(depth => plain.stepped_cut(depth, wells, deepest, step))
+}
+
+test "cuts in every small step agree with the plain version" {
+  panel = Panel.near(each(1, 2, 4, 6, 12))
+  for deepest in u32(0)..=30 {
+    for step in u32(1)..=32 { expect_plain_stepped_cuts(panel, deepest, step) }
+  }
+}
+
+test "cuts in any step agree with the plain version" (extra_wells: u8, deepest: u32, seed: u64) {
+  panel = Panel.near(1 + Int(extra_wells))
+  expect_plain_stepped_cuts(panel, deepest, plain.any_step(seed))
+  expect panel.cut_depths(deepest, Step.new(1)) == panel.cut_depths(deepest)
+}
+
 // The hardest cuts are at a half, or as little short of one as a cut can be.
 test "rows round cuts as the plain version does, right up to their limit" (
   seed: u64,
@@ -126,6 +171,10 @@ test "scaling doesn't overflow for the largest panel and the deepest cut" {
   wells = Size.max_items()
   expect scaled(u64(wells), wells, 0xffff_ffff) == 0xffff_ffff
   expect scaled(u64(wells / 2), wells, 0xffff_ffff) == 0x8000_0000
+
+  longest = Step.new(0xffff_ffff)
+  expect scaled(u64(wells / 2), wells, 0xffff_ffff, longest) == 0xffff_ffff
+  expect scaled(u64(wells / 2 - 1), wells, 0xffff_ffff, longest) == 0
 }
 
 // At 1 kHz half a wavelength is 171.5 mm, and six sevenths of that is 147 mm.

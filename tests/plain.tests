@@ -1,5 +1,6 @@
 // Slow and obvious versions for the tests to compare with. They call nothing in the package.
 import big { Nat }
+import random
 
 pub const top: u64 = 0xffff_ffff_ffff_ffff
 pub const largest_prime: u64 = top - 58
@@ -74,6 +75,22 @@ pub fn order(base: u64, prime: u64) -> u64 {
 pub fn cut(depth: u64, wells: u64, deepest: u32) -> u32 {
   exact = i128(depth) * deepest
   u32(exact / wells + Int(2 * (exact % wells) >= wells))
+}
+
+// Takes the multiples of the step on each side of depth * deepest / wells. The deeper one wins if
+// it's allowed, and is at least as near.
+pub fn stepped_cut(depth: u64, wells: u64, deepest: u32, step: u32) -> u32 {
+  exact = i128(depth) * deepest
+  shallower = exact / wells - exact / wells % step
+  deeper = shallower + step
+  is_as_near = deeper * wells - exact <= exact - shallower * wells
+  u32(if deeper <= deepest and is_as_near { deeper } else { shallower })
+}
+
+// Returns a step of any width, so that it's as likely to be fine as coarse.
+pub fn any_step(seed: u64) -> u32 {
+  var rng = random.new(seed)
+  max(u32(rng.next() >> (32 + rng.below(32))), 1)
 }
 
 pub fn is_grid(rows: Int, columns: Int) -> Bool {
