@@ -13,7 +13,7 @@ import ./primes
 import ./proofs/folding { folding_reorders, is_reordering, places_differ }
 import ./proofs/orbits { powers_are_the_residues }
 import ./shapes { Shape, largest_shape, max_edge, max_found_edge, nearest_shape }
-import ./soundpanel { Panel, nearest, root_is_not_primitive, scaled }
+import ./soundpanel { Panel, Step, nearest, root_is_not_primitive, scaled, stepped_cut, unit_step }
 import ./trial_division { missed_a_factor }
 
 part proofs/blocks
@@ -153,15 +153,21 @@ pub fn Grid.depths(self) -> List<List<u64>> {
 }
 
 // Returns how deep to cut each well, row by row. The cuts are those of `Panel.cut_depths`.
-pub fn Grid.cut_depths(self, deepest: u32) -> List<List<u32>> {
+pub fn Grid.cut_depths(self, deepest: u32, step: Step = unit_step) -> List<List<u32>> {
   claim never panics except [root_is_not_primitive]
   claim terminates
   claim is_rectangle(result, @rows, @columns)
   claim every k in 0..@rows * @columns {
-    result[k % @rows][k % @columns] == nearest(@panel.depth(k) * deepest, @rows * @columns)
+    result[k % @rows][k % @columns] == stepped_cut(@panel.depth(k), @rows * @columns, deepest, step)
   }
 
-  @fold(@panel.cut_depths(deepest), u32(0), cut => cut)
+  claim if step.length == 1 {
+    every k in 0..@rows * @columns {
+      result[k % @rows][k % @columns] == nearest(@panel.depth(k) * deepest, @rows * @columns)
+    }
+  }
+
+  @fold(@panel.cut_depths(deepest, step), u32(0), cut => cut)
 }
 
 // Puts what `convert` makes of well k in row k % rows and column k % columns. Since those share no
@@ -202,38 +208,48 @@ pub fn Grid.design_frequency(self, deepest_mm: F64) -> F64 {
 }
 
 // The length of the block for a well of this depth before scaling.
-pub spec fn Grid.block(self, depth: Int, deepest: u32, shortest: u32) -> u64 {
+pub spec fn Grid.stepped_block(self, depth: Int, deepest: u32, shortest: u32, step: Step) -> u64 {
   require 0 <= depth <= @rows * @columns
   claim shortest <= result <= shortest + deepest
 
-  u64(shortest + deepest - nearest(depth * deepest, @rows * @columns))
+  u64(shortest + deepest - stepped_cut(depth, @rows * @columns, deepest, step))
 }
 
 // The blocks for the depths from 1 to `count`.
-pub spec fn Grid.blocks_by_depth(self, count: Int, deepest: u32, shortest: u32) -> [u64] {
+pub spec fn Grid.stepped_blocks_by_depth(
+  self,
+  count: Int,
+  deepest: u32,
+  shortest: u32,
+  step: Step,
+) -> [u64] {
   require 0 <= count <= @rows * @columns
   decreases count
   claim result.size == count
-  claim every i in 0..count { result[i] == @block(i + 1, deepest, shortest) }
+  claim every i in 0..count { result[i] == @stepped_block(i + 1, deepest, shortest, step) }
 
   if count == 0 { return [] }
-  @blocks_by_depth(count - 1, deepest, shortest) + [@block(count, deepest, shortest)]
+  @stepped_blocks_by_depth(count - 1, deepest, shortest, step)
+    + [@stepped_block(count, deepest, shortest, step)]
 }
 
-// Returns the length of the upright block to glue in each well's place, row by row. The deepest
-// well has the shortest block.
-pub fn Grid.blocks(self, deepest: u32, shortest: u32) -> List<List<u64>> {
+// Returns the length of the upright block to glue in each well's place, row by row. That's
+// `shortest` plus `deepest`, less the well's cut, so the deepest well has the shortest block.
+pub fn Grid.blocks(self, deepest: u32, shortest: u32, step: Step = unit_step) -> List<List<u64>> {
   claim never panics except [root_is_not_primitive]
   claim terminates
   claim is_rectangle(result, @rows, @columns)
   claim every k in 0..@rows * @columns {
-    result[k % @rows][k % @columns] == @block(@panel.depth(k), deepest, shortest)
+    result[k % @rows][k % @columns] == @stepped_block(@panel.depth(k), deepest, shortest, step)
   }
 
-  claim is_permutation(@blocks_by_depth(@rows * @columns, deepest, shortest), cells(result))
+  claim is_permutation(
+    @stepped_blocks_by_depth(@rows * @columns, deepest, shortest, step),
+    cells(result),
+  )
 
-  map = @fold(@panel.cut_depths(deepest), u64(0), cut => block_length(cut, deepest, shortest))
-  proof map_has_each_depths_block(self, map, deepest, shortest)
+  map = @fold(@panel.cut_depths(deepest, step), u64(0), cut => block_length(cut, deepest, shortest))
+  proof map_has_each_depths_block(self, map, deepest, shortest, step)
   map
 }
 
@@ -263,29 +279,37 @@ pub spec fn CuttingList.is_for(self, blocks: [u64], kerf: u32) -> Bool {
     and @timber == blocks.sum(length => if length == 0 { 0 } else { length + kerf })
 }
 
-// Lists each length in `blocks(deepest, shortest)` once, longest first, and leaves off a length of
-// 0. The kerf is the width of the saw's cut.
-pub fn Grid.cutting_list(self, deepest: u32, shortest: u32, kerf: u32) -> CuttingList {
+// Lists each length in `blocks(deepest, shortest, step)` once, longest first, and leaves off a
+// length of 0. The kerf is the width of the saw's cut.
+pub fn Grid.cutting_list(
+  self,
+  deepest: u32,
+  shortest: u32,
+  kerf: u32,
+  step: Step = unit_step,
+) -> CuttingList {
   claim never panics
   claim terminates
-  claim result.is_for(@blocks_by_depth(@rows * @columns, deepest, shortest), kerf)
+  claim result.is_for(@stepped_blocks_by_depth(@rows * @columns, deepest, shortest, step), kerf)
 
   wells = @panel.well_count()
   var batches = List<Batch>(), timber: u64 = 0
-  batches.reserve(min(wells, Int(deepest) + 1))
+  batches.reserve(min(wells, Int(deepest / step.length) + 1))
 
   // Each depth is in the grid once, and a deeper well never has a longer block. So this meets the
   // blocks in order, with no map to make or sort.
   for depth in 1..wells + 1 {
     invariant timber <= (depth - 1) * 3 * u32.max_value()
     invariant CuttingList { batches, timber }.is_for(
-      @blocks_by_depth(depth - 1, deepest, shortest),
+      @stepped_blocks_by_depth(depth - 1, deepest, shortest, step),
       kerf,
     )
-    invariant every batch in batches { batch.length >= @block(depth - 1, deepest, shortest) }
+    invariant every batch in batches {
+      batch.length >= @stepped_block(depth - 1, deepest, shortest, step)
+    }
 
-    proof deeper_is_no_longer(self, depth, deepest, shortest)
-    length = block_length(scaled(u64(depth), wells, deepest), deepest, shortest)
+    proof deeper_is_no_longer(self, depth, deepest, shortest, step)
+    length = block_length(scaled(u64(depth), wells, deepest, step), deepest, shortest)
     if length == 0 { continue }
 
     timber += length + kerf
@@ -300,7 +324,37 @@ pub fn Grid.cutting_list(self, deepest: u32, shortest: u32, kerf: u32) -> Cuttin
 }
 
 // The list is made without the map, so this is what ties the two together.
+pub proof fn stepped_list_has_the_blocks_on_the_map(
+  grid: Grid,
+  deepest: u32,
+  shortest: u32,
+  kerf: u32,
+  step: Step,
+) {
+  spec list = grid.cutting_list(deepest, shortest, kerf, step)
+  claim if grid.blocks(deepest, shortest, step) returns map { list.is_for(cells(map), kerf) }
+}
+
+// These three are for callers' proofs about calls with no step. A spec can't have a default.
+pub spec fn Grid.block(self, depth: Int, deepest: u32, shortest: u32) -> u64 {
+  require 0 <= depth <= @rows * @columns
+  claim shortest <= result <= shortest + deepest
+  claim result == shortest + deepest - nearest(depth * deepest, @rows * @columns)
+
+  @stepped_block(depth, deepest, shortest, unit_step)
+}
+
+pub spec fn Grid.blocks_by_depth(self, count: Int, deepest: u32, shortest: u32) -> [u64] {
+  require 0 <= count <= @rows * @columns
+  claim result.size == count
+  claim every i in 0..count { result[i] == @block(i + 1, deepest, shortest) }
+
+  @stepped_blocks_by_depth(count, deepest, shortest, unit_step)
+}
+
 pub proof fn list_has_the_blocks_on_the_map(grid: Grid, deepest: u32, shortest: u32, kerf: u32) {
   spec list = grid.cutting_list(deepest, shortest, kerf)
   claim if grid.blocks(deepest, shortest) returns map { list.is_for(cells(map), kerf) }
+
+  stepped_list_has_the_blocks_on_the_map(grid, deepest, shortest, kerf, unit_step)
 }

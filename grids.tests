@@ -1,4 +1,5 @@
 import random
+import ./soundpanel { ZeroStep }
 import ./tests/plain
 
 type Edge = Int where 1 <= it <= 10_000
@@ -200,13 +201,19 @@ test "blocks and timber are exact beyond the longest length that can be given" {
   expect grid.cutting_list(longest, longest, longest).timber == 19_327_352_827
 }
 
-fn expect_list_matches_map(grid: Grid, deepest: u32, shortest: u32, kerf: u32) {
-  blocks = grid.blocks(deepest, shortest)
-  cuts = grid.cut_depths(deepest)
+fn expect_list_matches_map(
+  grid: Grid,
+  deepest: u32,
+  shortest: u32,
+  kerf: u32,
+  step: Step = unit_step,
+) {
+  blocks = grid.blocks(deepest, shortest, step)
+  cuts = grid.cut_depths(deepest, step)
   expect blocks == cuts.map(row => row.map(cut => u64(shortest) + deepest - cut))
 
   sawn = blocks.flat_map(row => row).filter(length => length > 0).sorted().reversed()
-  list = grid.cutting_list(deepest, shortest, kerf)
+  list = grid.cutting_list(deepest, shortest, kerf, step)
   expect list.pairs() == sawn.chunks_by(length => length).map(run => (run[0], run.size))
   expect list.timber == sawn.sum(length => length + kerf)
 }
@@ -223,4 +230,65 @@ test "the cutting list has exactly the blocks on the map" (
 
   // A coarse unit gives many equal blocks, and several of length 0.
   expect_list_matches_map(grid, deepest % 50, 0, kerf)
+}
+
+test "a grid's cuts, blocks and list follow the step, which the shortest block and kerf needn't" {
+  (grid, step) = (Grid.near(3, 4), Step.new(10))
+  expect grid.cut_depths(90, step) == [[20, 80, 80, 20], [50, 30, 50, 70], [40, 90, 60, 10]]
+  expect grid.blocks(90, 12, step) == [[82, 22, 22, 82], [52, 72, 52, 32], [62, 12, 42, 92]]
+
+  list = grid.cutting_list(90, 12, 3, step)
+  expect list.batches.map(batch => batch.length) == [92, 82, 72, 62, 52, 42, 32, 22, 12]
+  expect list.batches.map(batch => batch.count) == [1, 2, 1, 1, 2, 1, 1, 2, 1]
+  expect list.timber == 660
+}
+
+test "a grid can't be given a step of 0" {
+  expect timber_in_steps(10) == 660
+  expect timber_in_steps(0) fails ZeroStep {}
+}
+
+fn timber_in_steps(step: u32) -> u64 {
+  Grid.near(3, 4).cutting_list(90, 12, 3, Step.new(step)).timber
+}
+
+test "blocks that a step brings to length 0 are left off the list" {
+  (grid, step) = (Grid.near(3, 4), Step.new(30))
+  expect grid.blocks(90, 0, step) == [[60, 0, 0, 60], [30, 60, 30, 30], [60, 0, 30, 90]]
+
+  list = grid.cutting_list(90, 0, 2, step)
+  expect list.pairs() == [(90, 1), (60, 4), (30, 4)] and list.timber == 468
+}
+
+test "blocks and timber in steps are exact with the longest lengths" {
+  (grid, step) = (Grid.near(1, 2), Step.new(1_431_655_765))
+  expect grid.blocks(longest, longest, step) == [[4_294_967_295, 5_726_623_060]]
+  expect grid.cutting_list(longest, longest, longest, step).timber == 18_611_524_945
+}
+
+// A cut of 100 for the deepest well would need a block of -10.
+test "no block is too short when the deepest cut isn't a multiple of the step" {
+  (grid, step) = (Grid.near(3, 4), Step.new(20))
+  expect grid.cut_depths(90, step) == [[20, 80, 80, 20], [40, 40, 60, 60], [40, 80, 60, 0]]
+  expect grid.blocks(90, 0, step) == [[70, 10, 10, 70], [50, 50, 30, 30], [50, 10, 30, 90]]
+  expect grid.cutting_list(90, 0, 1, step).pairs() == [(90, 1), (70, 2), (50, 3), (30, 3), (10, 3)]
+  expect grid.cutting_list(90, 5, 1, Step.new(longest)).pairs() == [(95, 12)]
+}
+
+test "a grid's cuts in any step agree with the plain version, and its list with its map" (
+  rows: SmallEdge,
+  columns: SmallEdge,
+  deepest: u32,
+  shortest: u32,
+  kerf: u32,
+  seed: u64,
+) {
+  (grid, step) = (Grid.near(rows, columns), Step.new(plain.any_step(seed)))
+  wells = u64(grid.rows * grid.columns)
+  expect grid.cut_depths(deepest, step) == grid.depths().map(row => {
+    row.map(depth => plain.stepped_cut(depth, wells, deepest, step.length))
+  })
+
+  expect_list_matches_map(grid, deepest, shortest, kerf, step)
+  expect_list_matches_map(grid, deepest % 50, 0, kerf, Step.new(1 + step.length % 12))
 }
