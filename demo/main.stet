@@ -2,32 +2,33 @@
 // millimeters. The bar beside each well shows the panel from the side.
 //
 // Given a space on the wall and the sizes to build with, it prints the plans for a grid instead.
+// Either use can end with a step, which every cut is then a multiple of.
 import ../grids { CuttingList, Grid }
-import ../soundpanel { Panel }
+import ../soundpanel { Panel, Step }
 
 const longest_bar = 40
 
-fn print_cutting_list(panel: Panel, deepest_mm: u32) {
+fn print_cutting_list(panel: Panel, deepest_mm: u32, step: Step) {
   hertz = panel.design_frequency(F64(deepest_mm)).to_fixed(0)
   wells = panel.well_count().with_noun("well", "wells")
   Console.print("{wells} (prime {panel.prime}, root {panel.root}), tuned to {hertz} Hz")
   Console.print("well    mm")
 
   bars = panel.cut_depths(longest_bar)
-  for i, mm in panel.cut_depths(deepest_mm) {
+  for i, mm in panel.cut_depths(deepest_mm, step) {
     Console.print("{"{i + 1}".pad_start(4)} {"{mm}".pad_start(5)}  {"#".repeat(bars[i])}")
   }
 }
 
-fn print_grid_plans(lengths: [u32; 7]) {
+fn print_grid_plans(lengths: [u32; 7], step: Step) {
   [width, height, side, fin, deepest, shortest, kerf] = lengths
   fit = Grid.fit(width, height, side, fin)
   grid = fit.grid
   shape = "{grid.rows.with_noun("row", "rows")} by {grid.columns.with_noun("column", "columns")}"
   Console.print("{shape} (prime {grid.prime()}, root {grid.root()}), {tuning(grid, deepest)}")
   Console.print("finished at {fit.width} mm wide and {fit.height} mm high")
-  print_map(grid.blocks(deepest, shortest))
-  print_batches(grid.cutting_list(deepest, shortest, kerf))
+  print_map(grid.blocks(deepest, shortest, step))
+  print_batches(grid.cutting_list(deepest, shortest, kerf, step))
 }
 
 fn tuning(grid: Grid, deepest_mm: u32) -> Text {
@@ -55,13 +56,18 @@ fn print_batches(list: CuttingList) {
 }
 
 fn usage() -> u8 {
-  Log.line("usage: demo WELLS DEEPEST_MM, where both are whole numbers above 0")
-  Log.line("   or: demo WIDTH HEIGHT SIDE FIN DEEPEST SHORTEST KERF, all in whole millimeters")
+  Log.line("usage: demo WELLS DEEPEST_MM [STEP_MM], where all are whole numbers above 0")
+  Log.line("   or: demo WIDTH HEIGHT SIDE FIN DEEPEST SHORTEST KERF [STEP], in whole millimeters")
   2
 }
 
 fn main() -> u8 {
-  args = Env.args()
+  var args = Env.args(), step_mm: u32 = 1
+  if args.size is 3 | 8 and args.pop() is some(step_arg) {
+    step = step_arg.to_int() else return usage()
+    step_mm = u32.of(step) else return usage()
+  }
+
   if args.size == 7 {
     var lengths = [u32(0); 7]
     for i, arg in args {
@@ -69,7 +75,7 @@ fn main() -> u8 {
       lengths[i] = u32.of(number) else return usage()
     }
 
-    print_grid_plans(lengths)
+    print_grid_plans(lengths, Step.new(step_mm))
     return 0
   }
 
@@ -79,6 +85,6 @@ fn main() -> u8 {
   deepest_mm = u32.of(deepest) else return usage()
   if deepest_mm == 0 { return usage() }
 
-  print_cutting_list(Panel.near(wells), deepest_mm)
+  print_cutting_list(Panel.near(wells), deepest_mm, Step.new(step_mm))
   0
 }

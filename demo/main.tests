@@ -97,8 +97,54 @@ test "the demo says why a space is refused" {
     ("10001 5 1 0 90 10 3", "more than 10,000 wells would fit along an edge"),
   )
 
-  var log = FakeLog.new()
+  expect_refusal(line, reason)
+}
+
+fn expect_refusal(line: Str, reason: Str) {
+  var stdout = FakeStdout.new(), log = FakeLog.new()
   arguments = line.words().map(word => "{word}")
-  code = with Console = FakeStdout.new(), Log = edit log, Env = FakeEnv { arguments } { main() }
-  expect code == 1 and log.lines == ["error: {reason}"]
+  code = with Console = edit stdout, Log = edit log, Env = FakeEnv { arguments } { main() }
+  expect code == 1 and log.lines == ["error: {reason}"] and stdout.out.is_empty()
+}
+
+test "the demo prints a row's cuts in steps, with the same frequency and bars" {
+  (code, printed) = run_line("7 90 10")
+  expect code == 0
+  expect printed.lines() == [
+    "6 wells (prime 7, root 3), tuned to 1633 Hz",
+    "well    mm",
+    "   1    50  ####################",
+    "   2    30  #############",
+    "   3    90  ########################################",
+    "   4    60  ###########################",
+    "   5    80  #################################",
+    "   6    20  #######",
+  ]
+}
+
+test "the demo prints a grid's plans in steps" {
+  (code, printed) = run_line("600 600 45 0 150 20 3 5")
+  lines = printed.lines()
+  expect code == 0
+  expect lines[0] == "12 rows by 13 columns (prime 157, root 5), tuned to 1136 Hz"
+  expect lines[4] == "165  25 105 100 135  95 110 150 105  40 145 135 150"
+  expect lines[17..19] == ["        mm    blocks", "       170         2"]
+  expect lines[18 + 30..] == ["        20         3", "15198 mm of timber in all"]
+}
+
+test "a step of 1 prints the same as no step" {
+  line = each("7 90", "600 600 45 0 150 20 3", "51 51 45 3 0 10 3")
+  expect run_line("{line} 1") == run_line(line)
+}
+
+test "the longest step makes every cut 0, and leaves the frequency as it was" {
+  lines = run_line("2 1 1 0 90 10 3 4294967295").1.lines().map(line => "{line}")
+  expect lines[0] == "1 row by 2 columns (prime 3, root 2), tuned to 1270 Hz"
+  expect lines[4] == "100 100"
+}
+
+test "the demo refuses a bad step, and says why for 0" {
+  line = each("7 90", "600 600 45 0 150 20 3")
+  expect_refusal("{line} 0", "a step can't be 0, since every cut has to be a multiple of it")
+  expect run_line("{line} {each("five", "2.5", "-5", "4294967296", "5 5")}") == (2, "")
 }
