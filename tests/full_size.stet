@@ -1,9 +1,9 @@
 // Runs the package on as much work as SPEC.md speaks of, and checks each answer another way.
 import random
-import ../grids { Grid }
+import ../grids { Batch, Grid }
 import ../modular { Modulus }
 import ../primes
-import ../soundpanel { Panel }
+import ../soundpanel { Panel, Step }
 
 const top: u64 = 0xffff_ffff_ffff_ffff
 
@@ -113,6 +113,15 @@ fn check_factors() {
   }
 }
 
+const longest: u32 = 0xffff_ffff
+
+// The multiple that's nearest to the longest length is 2^32, which is too deep.
+const step = 1 << 16
+
+fn cut_in_steps(depth: u64, wells: u64) -> u64 {
+  min((2 * depth * longest + wells * step) / (2 * wells * step) * step, (1 << 32) - step)
+}
+
 fn check_panel(wells: Int) {
   panel = Panel.near(wells)
   depths = panel.depths()
@@ -129,6 +138,10 @@ fn check_panel(wells: Int) {
     if panel.cut_depths(deepest) != depths.map(n => u32((2 * n * deepest + count) / (2 * count))) {
       fail WrongAnswer { about: "the cuts to {deepest} near {wells} wells" }
     }
+  }
+
+  if panel.cut_depths(longest, Step.new(step)) != depths.map(n => u32(cut_in_steps(n, count))) {
+    fail WrongAnswer { about: "the cuts in steps near {wells} wells" }
   }
 
   if depths.sorted() != List.filled_by(panel.well_count(), i => u64(i) + 1) {
@@ -149,8 +162,6 @@ fn check_choosing_grids() {
     }
   }
 }
-
-const longest: u32 = 0xffff_ffff
 
 // The block for a depth, when the deepest cut and the shortest block are as long as they can be.
 fn longest_block(depth: u64, wells: u64) -> u64 {
@@ -187,6 +198,29 @@ fn check_cutting_list(grid: Grid) {
   }
 }
 
+fn check_plans_in_steps(grid: Grid) {
+  blocks = grid.blocks(longest, longest, Step.new(step))
+  wells = grid.rows * grid.columns
+
+  // There's a batch for each number of steps that a cut can be.
+  var batches = List.filled((1 << 32) / step, Batch { length: 0, count: 0 })
+  var power: u64 = 1, timber: u64 = 0
+  for k in 0..wells {
+    power = power * grid.root() % grid.prime()
+    (block, cut) = (blocks[k % grid.rows][k % grid.columns], cut_in_steps(power, u64(wells)))
+    if block != 2 * u64(longest) - cut { fail WrongAnswer { about: "well {k}'s block in steps" } }
+
+    edit batch = batches[Int(cut / step)]
+    batch = Batch { length: block, count: batch.count + 1 }
+    timber += block + longest
+  }
+
+  list = grid.cutting_list(longest, longest, longest, Step.new(step))
+  if list.batches != batches or list.timber != timber {
+    fail WrongAnswer { about: "the cutting list in steps" }
+  }
+}
+
 fn main() {
   check_time("44 million products", () => {
     for n in [top, top - 58, top / 2 + 2, 0xffff_fffb] {
@@ -207,4 +241,5 @@ fn main() {
   largest = Grid.near(10_000, 10_000)
   check_time("the largest grid's blocks", () => check_blocks(largest))
   check_time("the largest grid's cutting list", () => check_cutting_list(largest))
+  check_time("the largest grid's plans in steps", () => check_plans_in_steps(largest))
 }
