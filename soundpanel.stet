@@ -317,12 +317,17 @@ inline fn Scale.cut(self, depth: u32) -> u32 {
 }
 
 // Returns depth * deepest / wells, to the nearest multiple of the step that isn't above `deepest`.
-internal fn scaled(depth: u64, wells: Size, deepest: u32, step: Step = unit_step) -> u32 {
+internal inline fn scaled(depth: u64, wells: Size, deepest: u32, step: Step = unit_step) -> u32 {
   require depth <= wells, wells > 0
   claim result <= deepest
   claim result == stepped_cut(depth, wells, deepest, step)
   claim if step.length == 1 { is_within_half(result, depth * deepest, wells) }
   claim if step.length == 1 { result == nearest(depth * deepest, wells) }
+
+  // This is only for speed. It takes a third off a cutting list that has no step.
+  if step.length == 1 {
+    return u32((2 * i128(depth) * deepest + wells) / (2 * wells))
+  }
 
   divisor = i128(wells) * step.length
   cut = (2 * i128(depth) * deepest + divisor) / (2 * divisor) * step.length
