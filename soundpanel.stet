@@ -267,7 +267,7 @@ pub simd fn Panel.cut_depths(self, deepest: u32, step: Step = unit_step) -> List
   claim never panics except [root_is_not_primitive]
   claim terminates
   claim result.size == @well_count() and is_primitive_root(@root, @prime)
-  claim every cut in result { cut <= deepest }
+  claim every cut in result { cut <= deepest and cut % step.length == 0 }
   claim every well, cut in result {
     cut == stepped_cut(@depth(well), @well_count(), deepest, step)
   }
@@ -319,7 +319,7 @@ inline fn Scale.cut(self, depth: u32) -> u32 {
 // Returns depth * deepest / wells, to the nearest multiple of the step that isn't above `deepest`.
 internal inline fn scaled(depth: u64, wells: Size, deepest: u32, step: Step = unit_step) -> u32 {
   require depth <= wells, wells > 0
-  claim result <= deepest
+  claim result <= deepest and result % step.length == 0
   claim result == stepped_cut(depth, wells, deepest, step)
   claim if step.length == 1 { is_within_half(result, depth * deepest, wells) }
   claim if step.length == 1 { result == nearest(depth * deepest, wells) }
@@ -340,6 +340,31 @@ pub spec fn stepped_cut(depth: Int, wells: Int, deepest: u32, step: Step) -> Int
   require wells > 0
 
   min(nearest(depth * deepest, wells * step.length), deepest / step.length) * step.length
+}
+
+// What `stepped_cut` means to a carpenter. Distances are multiplied by `wells`, to keep them whole.
+pub proof fn stepped_cut_is_the_best_allowed(
+  depth: Int,
+  wells: Int,
+  deepest: u32,
+  step: Step,
+  steps: Int,
+) {
+  require 0 <= depth <= wells, wells > 0
+
+  spec (cut, other) = (stepped_cut(depth, wells, deepest, step), steps * step.length)
+  spec (miss, others_miss) =
+    ((cut * wells - depth * deepest).abs(), (other * wells - depth * deepest).abs())
+
+  claim 0 <= cut <= deepest and cut % step.length == 0
+
+  // No other multiple that's allowed is nearer, or as near and deeper.
+  claim if other <= deepest { miss < others_miss or (miss == others_miss and cut >= other) }
+
+  // It's within half a step unless the next multiple is too deep, and always within a whole one.
+  claim 2 * miss <= step.length * wells
+    or (cut + step.length > deepest and deepest % step.length != 0)
+  claim miss < step.length * wells
 }
 
 // The whole number that's nearest to numerator / denominator, with halves going up.
