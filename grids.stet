@@ -355,6 +355,4 @@ pub spec fn Grid.blocks_by_depth(self, count: Int, deepest: u32, shortest: u32) 
 pub proof fn list_has_the_blocks_on_the_map(grid: Grid, deepest: u32, shortest: u32, kerf: u32) {
   spec list = grid.cutting_list(deepest, shortest, kerf)
   claim if grid.blocks(deepest, shortest) returns map { list.is_for(cells(map), kerf) }
-
-  stepped_list_has_the_blocks_on_the_map(grid, deepest, shortest, kerf, unit_step)
 }
