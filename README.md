@@ -79,6 +79,26 @@ The lengths that you give are u32s, all in one unit. Blocks and timber come back
 | `grid.blocks(deepest, shortest)` | Gives the length of the block to glue in each well's place, as a list of rows. That's the shortest plus the deepest, less the well's cut. It takes 12 bytes a well while it works, and 8 afterward. |
 | `grid.cutting_list(deepest, shortest, kerf)` | Gives `batches`, with each `length` above 0 once, longest first, and its `count`. `timber` is those blocks' lengths plus a kerf for each. It takes 16 bytes a batch. |
 
+## Cuts in steps
+
+To move your saw's stop less often, give a `Step` as the last argument of `panel.cut_depths`, `grid.cut_depths`, `grid.blocks` or `grid.cutting_list`. `Step.new(length)` takes a u32 in the same unit as your other lengths, and fails with `ZeroStep` for 0. Leaving the step out is the same as a step of 1.
+
+```stet
+import workshop/soundpanel { Panel, Step }
+import workshop/soundpanel/grids { Grid }
+
+fn main() {
+  step = Step.new(10)
+  Console.print("{Panel.near(6).cut_depths(90, step)}")  // [50, 30, 90, 60, 80, 20]
+  Console.print("{Grid.near(3, 4).blocks(90, 12, step)[0]}")  // [82, 22, 22, 82]
+  Console.print("{Grid.near(3, 4).cutting_list(90, 12, 3, step).timber}")  // 660
+}
+```
+
+Each cut is the multiple of the step that's nearest to the well's exact depth, or the deeper of two that are equally near. The shortest block and the kerf needn't be multiples, and the design frequency doesn't change.
+
+**It's best to make the deepest cut a multiple of the step.** No well is ever cut deeper than you allowed, so with 90 in steps of 20, the deepest well gets 80 and not 100. Blocks still go by the 90, so the least of them is then 10 longer than your shortest.
+
 ## The demo
 
 It takes a rough number of wells and the deepest cut in millimeters, and prints a cutting list.
@@ -116,6 +136,8 @@ block lengths in mm
 32 mm of timber in all
 ```
 
+Either use takes a step as an optional last number, as in `tmp/demo 7 90 10` or `tmp/demo 600 600 45 0 150 20 3 5`. A row's bars don't change with it.
+
 ## Speed
 
 These are from one core of a Xeon with AVX-512. To get your own, run `stet build bench/main.stet -o tmp/bench && tmp/bench`.
@@ -129,11 +151,11 @@ These are from one core of a Xeon with AVX-512. To get your own, run `stet build
 | The depths of a panel with 10,000,000 wells | 0.012 s |
 | Factoring a product of two 32-bit primes, which is the slowest case | 0.14 s |
 
-Choosing a grid takes under a millisecond. The largest is 9,999 by 10,000, and its depths, cuts, blocks and cutting list take up to about a second and 1.6 GB each. The demo takes 30 s to print its plans with the longest lengths, which come to 3 GB.
+Choosing a grid takes under a millisecond. The largest is 9,999 by 10,000, and its depths, cuts, blocks and cutting list take up to about a second and 1.6 GB each, or up to 2.5 s with a step above 1. The demo takes 30 s to print its plans with the longest lengths, which come to 3 GB.
 
 bench/load.stet is a longer run that mixes all of those with lists, over 1,000 moduli. It takes 1.9 s, or 2.7 s with only AVX2. It needs 120 MB, nearly all of it for the depths and cuts of its largest panel.
 
-Lists, primality tests, factors and panels use vector instructions, and factors use fused multiply-add. A development build or a processor without those gives the same answers, but much more slowly. The slowest factoring takes 8 s in a development build, and 40 s in JavaScript. A panel of 2^31 wells or more is worked out without vectors, and takes nearly three times as long for each well.
+Lists, primality tests, factors and panels use vector instructions, and factors use fused multiply-add. A development build or a processor without those gives the same answers, but much more slowly. The slowest factoring takes 8 s in a development build, and 40 s in JavaScript. A panel of 2^31 wells or more is worked out without vectors, and takes nearly three times as long for each well. Cuts in steps above 1 use no vectors either, and take about 17 ns a well.
 
 ## What's proved, and what isn't
 
@@ -147,7 +169,8 @@ The claims are at the top of each function, and the mathematics that they name i
 - `nearest_prime` and `Panel.near` choose the closest number that `is_prime` accepts, and the smaller one in a tie. `primitive_root` refuses exactly the numbers that `is_prime` does, and no number below its answer is a primitive root.
 - A grid's rows and columns share no factor, and their product plus one is its panel's prime, which `is_prime` accepts.
 - `Grid.near` and `Grid.fit` refuse just what the table says, and `Grid.fit` gives the right reason. No grid is nearer to your shape, or wins a tie. A grid for your space fits it at exactly its finished size, and none that fits has more wells, or wins a tie.
-- `Modulus.new`, the conversions, the arithmetic, `is_prime`, `nearest_prime` and `cutting_list` never panic, unless you mix moduli or sizes, or index past the end.
+- A step is refused exactly when it's 0.
+- `Modulus.new`, `Step.new`, the conversions, the arithmetic, `is_prime`, `nearest_prime` and `cutting_list` never panic, unless you mix moduli or sizes, or index past the end.
 
 **Proved, if twelve bases are enough.** That no composite below 2^64 passes them all is a published result (Sorenson and Webster, 2017), which isn't proved here. The claims that need it say `if twelve_rounds_suffice()`.
 - No composite is called prime.
@@ -155,9 +178,10 @@ The claims are at the top of each function, and the mathematics that they name i
 - A panel's or a grid's prime is prime, and its root is primitive.
 
 **Proved for every call that returns.** These calls always end, and are proved to panic in no other way than is said here.
-- The depths are the root's powers in order, and have each nonzero residue exactly once. No cut is deeper than you allowed, and each is its exact proportion to the nearest unit, with halves going up. `depths()` and `cut_depths()` check the root on every call, and panic if it isn't primitive. That check is proved to pass if twelve bases are enough.
-- A grid has each of its panel's depths and cuts in the right place, and each nonzero residue exactly once. Each block's length is exact. These three calls make the same check of the root.
-- The cutting list has exactly the blocks on the map, apart from those of length 0, with each length once and the longest first. Its timber is exact.
+- The depths are the root's powers in order, and have each nonzero residue exactly once. No cut is deeper than you allowed. With no step, or a step of 1, each is its exact proportion to the nearest unit, with halves going up. `depths()` and `cut_depths()` check the root on every call, and panic if it isn't primitive. That check is proved to pass if twelve bases are enough.
+- With a step, every cut is a multiple of it. No other multiple that you allowed is nearer to the well's exact depth, or as near and deeper. A cut is less than a step from that depth, and within half a step unless the next multiple is too deep. If the deepest cut is a multiple, every cut is within half a step.
+- With or without a step, a grid has each of its panel's depths and cuts in the right place, and each nonzero residue exactly once. Each block's length is exact. These three calls make the same check of the root.
+- The cutting list has exactly the blocks on the map for the same step, apart from those of length 0, with each length once and the longest first. Its timber is exact.
 - The product of `prime_factors(n)` is n. That the factors are in order and pass `is_prime` is **checked on every call**. It panics if its search has missed one, and then so do `primitive_root`, `Panel.near`, `Grid.near` and `Grid.fit`, which call it. It also panics for 0.
 - Those four would also panic if they found no root, which is proved not to happen if twelve bases are enough.
 
@@ -167,6 +191,6 @@ Running out of memory is outside all of the proofs.
 - That a turn of trial division's wheel notices a least factor, and raises no alarm before it, which the claims call `turns_are_exact()`. Given that, the search is proved to miss no factor, and so not to panic. A turn tries 480 large divisors in floating point. Its two formulas for a quotient are proved to be within 0.4, but the prover can't follow the conversion of n to a float, or the exact roundings that then test a divisor. Turns are compared with integer division, and factors with brute force and with products of known primes of every width.
 - The design frequency, by a worked example, and by the deepest echo's delay in panels of every size.
 - That a grid has the same root and frequency as the row panel for its prime, and what the demo prints.
-- The speed. test/full_size.sh fails if 44 million products, 100,000 large primes, or the largest grid's blocks or cutting list take over 20 seconds, or if choosing 72 grids takes over one. The times above are only measured, by the programs in bench/, or for grids by hand.
+- The speed. test/full_size.sh fails if 44 million products, 100,000 large primes, or the largest grid's blocks or cutting list, with or without a step, take over 20 seconds, or if choosing 72 grids takes over one. The times above are only measured, by the programs in bench/, or for grids by hand.
 
 The tests also cover what's proved, in case a claim says the wrong thing. They compare the package with plain versions at the edges of the range and on random words. test/full_size.sh does that in optimized builds, with and without AVX-512: 44 million products, a sieve up to 10 million, GNU factor's count of the primes among the top 4.5 million u64s, composites that fool fewer bases, panels of up to 10 million wells, and the largest grid.
