@@ -161,7 +161,7 @@ Lists, primality tests, factors and panels use vector instructions, and factors 
 
 The claims are at the top of each function, and the mathematics that they name is in definitions.stet. The lemmas are in proofs/. All of this is about the tuned code that you run.
 
-**Proved,** for every input.
+**Proved,** for every input. `primitive_root`, `Panel.near`, `Grid.near` and `Grid.fit` aren't proved to be free of panics, as "Where a call could panic" explains.
 - A modulus is accepted exactly when it's odd and above 1.
 - Conversions, sums, differences, products and powers give what exact arithmetic and a remainder give, and so do the conversions and products of `Residues`. Two residues are equal exactly when their moduli and values are.
 - An inverse's product with the number is 1. A number is refused only if it has no inverse, and the refusal names its greatest common divisor with the modulus.
@@ -177,19 +177,23 @@ The claims are at the top of each function, and the mathematics that they name i
 - Once it has factored p - 1, `primitive_root(p)` always finds a root, and that root is primitive.
 - A panel's or a grid's prime is prime, and its root is primitive.
 
-**Proved for every call that returns.** These calls always end, and are proved to panic in no other way than is said here.
-- The depths are the root's powers in order, and have each nonzero residue exactly once. No cut is deeper than you allowed. With no step, or a step of 1, each is its exact proportion to the nearest unit, with halves going up. `depths()` and `cut_depths()` check the root on every call, and panic if it isn't primitive. That check is proved to pass if twelve bases are enough.
-- With a step, every cut is a multiple of it. No other multiple that you allowed is nearer to the well's exact depth, or as near and deeper. A cut is less than a step from that depth, and within half a step unless the next multiple is too deep. If the deepest cut is a multiple, every cut is within half a step.
-- With or without a step, a grid has each of its panel's depths and cuts in the right place, and each nonzero residue exactly once. Each block's length is exact. These three calls make the same check of the root.
+**Proved for every call that returns.**
+- Before scaling, a panel's depths are its root's powers in order, and have each nonzero residue exactly once. Rounded cuts can repeat.
+- No cut is deeper than you allowed. With no step, or a step of 1, each is its exact depth to the nearest unit, with halves going up.
+- With a step, each cut is the multiple that's nearest to its exact depth, of those no deeper than you allowed. A tie goes to the deeper. That's within half a step if the deepest cut is a multiple of the step, and otherwise less than a whole step away.
+- A grid has each of its panel's depths and cuts in the right place, so before scaling it too has each nonzero residue exactly once. Each block's length is exact, with or without a step.
 - The cutting list has exactly the blocks on the map for the same step, apart from those of length 0, with each length once and the longest first. Its timber is exact.
-- The product of `prime_factors(n)` is n. That the factors are in order and pass `is_prime` is **checked on every call**. It panics if its search has missed one, and then so do `primitive_root`, `Panel.near`, `Grid.near` and `Grid.fit`, which call it. It also panics for 0.
-- Those four would also panic if they found no root, which is proved not to happen if twelve bases are enough.
+- The product of `prime_factors(n)` is n.
 
-Running out of memory is outside all of the proofs.
+**Where a call could panic.** Mixing moduli or sizes, indexing past the end, or giving `design_frequency` a depth that isn't above 0 panics. Running out of memory is outside all of the proofs. The calls below are proved to end, and to panic only as is said here.
+- That the factors are in order and pass `is_prime` is **checked on every call** of `prime_factors`. It panics if its search has missed one, and then so do `primitive_root`, `Panel.near`, `Grid.near` and `Grid.fit`, which call it. It also panics for 0.
+- Those four would also panic if they found no root. That can't happen if twelve bases are enough.
+- `depths`, `cut_depths` and `blocks` check the root on every call, and panic if it isn't primitive. That can't happen either if twelve bases are enough.
 
 **Only tested.**
-- That a turn of trial division's wheel notices a least factor, and raises no alarm before it, which the claims call `turns_are_exact()`. Given that, the search is proved to miss no factor, and so not to panic. A turn tries 480 large divisors in floating point. Its two formulas for a quotient are proved to be within 0.4, but the prover can't follow the conversion of n to a float, or the exact roundings that then test a divisor. Turns are compared with integer division, and factors with brute force and with products of known primes of every width.
-- The design frequency, by a worked example, and by the deepest echo's delay in panels of every size.
+- That the search for factors never misses one, and so never panics. It tries large divisors 480 at a time in floating point, whose roundings the prover can't follow. The rest of the search is proved, given that this part is right, which the claims call `turns_are_exact()`. Tests compare that part with integer division, and factors with brute force and with products of known primes of every width.
+- That a panel uses its prime's least root, by worked examples. The proof that a root is the least covers only `primitive_root`, which `Panel.near` calls.
+- The design frequency, by a worked example, and by the deepest echo's delay in panels of every size. It goes by the depth that you give it, even if a step leaves the panel shallower, or flat.
 - That a grid has the same root and frequency as the row panel for its prime, and what the demo prints.
 - The speed. test/full_size.sh fails if 44 million products, 100,000 large primes, or the largest grid's blocks or cutting list, with or without a step, take over 20 seconds, or if choosing 72 grids takes over one. The times above are only measured, by the programs in bench/, or for grids by hand.
 
