@@ -148,3 +148,54 @@ test "the demo refuses a bad step, and says why for 0" {
   expect_refusal("{line} 0", "a step can't be 0, since every cut has to be a multiple of it")
   expect run_line("{line} {each("five", "2.5", "-5", "4294967296", "5 5")}") == (2, "")
 }
+
+test "a flat row isn't called tuned, and has no bars" {
+  (code, printed) = run_line("2 90 90")
+  expect code == 0
+  expect printed.lines()
+    == ["2 wells (prime 3, root 2), flat, so not tuned", "well    mm", "   1    90", "   2    90"]
+}
+
+test "a single well is flat" {
+  expect run_line("1 90").1.lines()
+    == ["1 well (prime 2, root 1), flat, so not tuned", "well    mm", "   1    90"]
+  expect run_line("51 51 45 3 90 10 3").1.lines()[..2] == [
+    "1 row by 1 column (prime 2, root 1), flat, so not tuned",
+    "finished at 51 mm wide and 51 mm high",
+  ]
+}
+
+test "a step above the deepest cut makes a row flat" {
+  (code, printed) = run_line("7 90 91")
+  expect code == 0
+  expect printed.lines()[0] == "6 wells (prime 7, root 3), flat, so not tuned"
+  expect printed.lines().last_items(6)
+    == ["   1     0", "   2     0", "   3     0", "   4     0", "   5     0", "   6     0"]
+}
+
+test "a step above the deepest cut makes a grid flat" {
+  (code, printed) = run_line("600 600 45 0 150 20 3 151")
+  expect code == 0
+  expect printed.lines()[0] == "12 rows by 13 columns (prime 157, root 5), flat, so not tuned"
+  expect printed.lines().last_items(2) == ["       170       156", "26988 mm of timber in all"]
+}
+
+test "two different cuts are enough to keep a row's frequency and bars" {
+  expect run_line("2 90").1.lines() == [
+    "2 wells (prime 3, root 2), tuned to 1270 Hz",
+    "well    mm",
+    "   1    90  ########################################",
+    "   2    45  ####################",
+  ]
+
+  expect run_line("6 90 90").1.lines() == [
+    "6 wells (prime 7, root 3), tuned to 1633 Hz",
+    "well    mm",
+    "   1    90  ####################",
+    "   2     0  #############",
+    "   3    90  ########################################",
+    "   4    90  ###########################",
+    "   5    90  #################################",
+    "   6     0  #######",
+  ]
+}
