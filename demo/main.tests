@@ -199,3 +199,40 @@ test "two different cuts are enough to keep a row's frequency and bars" {
     "   6     0  #######",
   ]
 }
+
+// Judges the heading by the lengths that are printed below it, which are what gets built.
+fn expect_heading_suits(heading: Str, lengths: [Text]) {
+  is_flat = Set.of(lengths).size == 1
+  expect not lengths.is_empty()
+  expect heading.ends_with(", flat, so not tuned") == is_flat
+  expect heading.contains(" Hz") == not is_flat
+}
+
+fn expect_true_tuning(across: Int, down: Int, deepest: u32, step: u32) {
+  row = run_line("{across} {deepest} {step}").1
+  table = row.cut_text("well    mm\n").1 else panic("a row has a table")
+  cuts = table.lines().map(line => "{line.words().list()[1]}")
+  expect_heading_suits(row.lines()[0], cuts)
+  expect table.contains("#") == row.contains(" Hz")
+
+  grid = run_line("{across} {down} 1 0 {deepest} 10 3 {step}").1
+  map = grid.cut_text("block lengths in mm\n").1 else panic("a grid has a map")
+  expect_heading_suits(grid.lines()[0], map.cut_text("\n\n").0.words().map(word => "{word}"))
+}
+
+// Rounding can only flatten a panel of a few wells, or one with a coarse step.
+test "every small panel has a frequency exactly when its cuts aren't all equal" {
+  expect_true_tuning(each(1..=6), each(1..=3), u32(each(1..=6)), u32(each(1..=7)))
+}
+
+type Count = Int where 1 <= it <= 20
+type Length = u32 where it > 0
+
+test "any panel has a frequency exactly when its cuts aren't all equal" (
+  across: Count,
+  down: Count,
+  deepest: Length,
+  step: Length,
+) {
+  expect_true_tuning(across, down, deepest, step)
+}
