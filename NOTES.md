@@ -19,6 +19,7 @@
 13. Choosing a grid takes well under a second, and the largest grid's blocks or cutting list take seconds.
 14. With a step, every cut is a multiple of it.
 15. A step of 1 gives the same answers as no step.
+16. The demo names a frequency exactly when the panel's cuts aren't all equal.
 
 ## Other rules
 - There's no well of depth zero, so a panel for the prime p has p - 1 wells.
@@ -28,7 +29,7 @@
 - A cut that's exactly halfway between two units rounds up. A coarse unit can make cuts equal, or 0.
 - I can give a step from 1 to 4,294,967,295 for a row panel's cuts, and for a grid's cuts, blocks and cutting list. A step of 0 is refused, and I'm told why.
 - With a step, a cut is the multiple that's nearest to the well's exact depth, of those that are no deeper than I allowed. Of two that are equally near, I get the deeper. It's rounded only once. A step above the deepest cut makes every cut 0.
-- The shortest block and the kerf needn't be multiples of the step. The design frequency and the demo's bars take no notice of it.
+- The shortest block and the kerf needn't be multiples of the step. The design frequency and the lengths of the demo's bars take no notice of it.
 - The design frequency takes sound to travel at 343 m/s, and a depth of p before scaling to be half a wavelength.
 - Asking for more depths than memory holds stops the program as out of memory.
 - 0 to the power 0 is 1.
@@ -39,4 +40,4 @@
 - A space is refused if the side is 0, or else if not even one well fits, or else if more than 10,000 would fit along either edge. I'm told which.
 - A block's length is the shortest block plus the deepest cut that I gave, less its well's cut.
 - The cutting list gives each length once, longest first. Its timber is the listed blocks' lengths plus one kerf for each, so a block of length 0 takes no kerf.
-- For a grid whose deepest cut is 0, the demo prints the plans and says that it's flat, in place of a frequency. For a row it refuses that depth.
+- The demo accepts a deepest cut of 0 for a grid, which is then flat. For a row it refuses that depth.

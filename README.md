@@ -136,7 +136,9 @@ block lengths in mm
 32 mm of timber in all
 ```
 
-Either use takes a step as an optional last number, as in `tmp/demo 7 90 10` or `tmp/demo 600 600 45 0 150 20 3 5`. A row's bars don't change with it.
+Either use takes a step as an optional last number, as in `tmp/demo 7 90 10` or `tmp/demo 600 600 45 0 150 20 3 5`. The lengths of a row's bars don't change with it.
+
+A row or a grid whose cuts are all equal scatters nothing, so its heading ends "flat, so not tuned". The rest is still printed, except that a flat row has no bars.
 
 ## Speed
 

@@ -1,5 +1,5 @@
 // Prints a cutting list for a panel, given a rough number of wells and the deepest cut in
-// millimeters. The bar beside each well shows the panel from the side.
+// millimeters. The bar beside each well shows the panel from the side, unless it's flat.
 //
 // Given a space on the wall and the sizes to build with, it prints the plans for a grid instead.
 // Either use can end with a step, which every cut is then a multiple of.
@@ -9,14 +9,16 @@ import ../soundpanel { Panel, Step }
 const longest_bar = 40
 
 fn print_cutting_list(panel: Panel, deepest_mm: u32, step: Step) {
-  hertz = panel.design_frequency(F64(deepest_mm)).to_fixed(0)
-  wells = panel.well_count().with_noun("well", "wells")
-  Console.print("{wells} (prime {panel.prime}, root {panel.root}), tuned to {hertz} Hz")
+  cuts = panel.cut_depths(deepest_mm, step)
+  is_flat = cuts.all(cut => cut == cuts[0])
+  print_heading(panel.well_count().with_noun("well", "wells"), panel, is_flat, deepest_mm)
   Console.print("well    mm")
 
   bars = panel.cut_depths(longest_bar)
-  for i, mm in panel.cut_depths(deepest_mm, step) {
-    Console.print("{"{i + 1}".pad_start(4)} {"{mm}".pad_start(5)}  {"#".repeat(bars[i])}")
+  for i, mm in cuts {
+    var line = "{"{i + 1}".pad_start(4)} {"{mm}".pad_start(5)}"
+    if not is_flat { line.add("  {"#".repeat(bars[i])}") }
+    Console.print(line)
   }
 }
 
@@ -25,15 +27,24 @@ fn print_grid_plans(lengths: [u32; 7], step: Step) {
   fit = Grid.fit(width, height, side, fin)
   grid = fit.grid
   shape = "{grid.rows.with_noun("row", "rows")} by {grid.columns.with_noun("column", "columns")}"
-  Console.print("{shape} (prime {grid.prime()}, root {grid.root()}), {tuning(grid, deepest)}")
+  blocks = grid.blocks(deepest, shortest, step)
+
+  // Two blocks are equal exactly when their wells' cuts are.
+  is_flat = blocks.all(row => row.all(length => length == blocks[0][0]))
+  print_heading(shape, grid.panel, is_flat, deepest)
   Console.print("finished at {fit.width} mm wide and {fit.height} mm high")
-  print_map(grid.blocks(deepest, shortest, step))
+  print_map(blocks)
   print_batches(grid.cutting_list(deepest, shortest, kerf, step))
 }
 
-fn tuning(grid: Grid, deepest_mm: u32) -> Text {
-  if deepest_mm == 0 { return "flat, so not tuned" }
-  "tuned to {grid.design_frequency(F64(deepest_mm)).to_fixed(0)} Hz"
+fn print_heading(size: Str, panel: Panel, is_flat: Bool, deepest_mm: u32) {
+  tuning = if is_flat {
+    "flat, so not tuned"
+  } else {
+    "tuned to {panel.design_frequency(F64(deepest_mm)).to_fixed(0)} Hz"
+  }
+
+  Console.print("{size} (prime {panel.prime}, root {panel.root}), {tuning}")
 }
 
 fn print_map(blocks: [List<u64>]) {

@@ -137,9 +137,9 @@ test "a step of 1 prints the same as no step" {
   expect run_line("{line} 1") == run_line(line)
 }
 
-test "the longest step makes every cut 0, and leaves the frequency as it was" {
+test "the longest step makes every cut 0, so the grid is flat" {
   lines = run_line("2 1 1 0 90 10 3 4294967295").1.lines().map(line => "{line}")
-  expect lines[0] == "1 row by 2 columns (prime 3, root 2), tuned to 1270 Hz"
+  expect lines[0] == "1 row by 2 columns (prime 3, root 2), flat, so not tuned"
   expect lines[4] == "100 100"
 }
 
