@@ -169,7 +169,9 @@ test "a step above the deepest cut makes a row flat" {
   (code, printed) = run_line("7 90 91")
   expect code == 0
   expect printed.lines()[0] == "6 wells (prime 7, root 3), flat, so not tuned"
-  expect printed.lines().last_items(6)
+  expect printed.lines()[1..3]
+    == ["the deepest cut is 0 mm, since 90 isn't a multiple of 91", "well    mm"]
+  expect printed.lines()[3..]
     == ["   1     0", "   2     0", "   3     0", "   4     0", "   5     0", "   6     0"]
 }
 
@@ -177,6 +179,7 @@ test "a step above the deepest cut makes a grid flat" {
   (code, printed) = run_line("600 600 45 0 150 20 3 151")
   expect code == 0
   expect printed.lines()[0] == "12 rows by 13 columns (prime 157, root 5), flat, so not tuned"
+  expect printed.lines()[1] == "the deepest cut is 0 mm, since 150 isn't a multiple of 151"
   expect printed.lines().last_items(2) == ["       170       156", "26988 mm of timber in all"]
 }
 
@@ -235,4 +238,34 @@ test "any panel has a frequency exactly when its cuts aren't all equal" (
   step: Length,
 ) {
   expect_true_tuning(across, down, deepest, step)
+}
+
+test "a row says when its deepest cut isn't reached" {
+  (code, printed) = run_line("6 90 20")
+  expect code == 0
+  expect printed.lines() == [
+    "6 wells (prime 7, root 3), tuned to 1633 Hz",
+    "the deepest cut is 80 mm, since 90 isn't a multiple of 20",
+    "well    mm",
+    "   1    40  ####################",
+    "   2    40  #############",
+    "   3    80  ########################################",
+    "   4    60  ###########################",
+    "   5    80  #################################",
+    "   6    20  #######",
+  ]
+}
+
+test "a grid says when its deepest cut isn't reached" {
+  (code, printed) = run_line("600 600 45 0 150 20 3 20")
+  lines = printed.lines()
+  expect code == 0
+  expect lines[..3] == [
+    "12 rows by 13 columns (prime 157, root 5), tuned to 1136 Hz",
+    "the deepest cut is 140 mm, since 150 isn't a multiple of 20",
+    "finished at 585 mm wide and 540 mm high",
+  ]
+
+  expect lines[18..20] == ["        mm    blocks", "       170        10"]
+  expect lines.last_items(2) == ["        30        21", "15268 mm of timber in all"]
 }
