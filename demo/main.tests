@@ -203,8 +203,20 @@ test "two different cuts are enough to keep a row's frequency and bars" {
   ]
 }
 
+fn read_length(word: Str) -> Int { word.to_int() else panic("a length is a number") }
+
+fn printed_cuts(row: Str) -> List<Int> {
+  table = row.cut_text("well    mm\n").1 else panic("a row has a table")
+  table.lines().map(line => read_length(line.words().list()[1]))
+}
+
+fn printed_blocks(grid: Str) -> List<Int> {
+  map = grid.cut_text("block lengths in mm\n").1 else panic("a grid has a map")
+  map.cut_text("\n\n").0.words().map(read_length)
+}
+
 // Judges the heading by the lengths that are printed below it, which are what gets built.
-fn expect_heading_suits(heading: Str, lengths: [Text]) {
+fn expect_heading_suits(heading: Str, lengths: [Int]) {
   is_flat = Set.of(lengths).size == 1
   expect not lengths.is_empty()
   expect heading.ends_with(", flat, so not tuned") == is_flat
@@ -213,14 +225,11 @@ fn expect_heading_suits(heading: Str, lengths: [Text]) {
 
 fn expect_true_tuning(across: Int, down: Int, deepest: u32, step: u32) {
   row = run_line("{across} {deepest} {step}").1
-  table = row.cut_text("well    mm\n").1 else panic("a row has a table")
-  cuts = table.lines().map(line => "{line.words().list()[1]}")
-  expect_heading_suits(row.lines()[0], cuts)
-  expect table.contains("#") == row.contains(" Hz")
+  expect_heading_suits(row.lines()[0], printed_cuts(row))
+  expect row.contains("#") == row.contains(" Hz")
 
   grid = run_line("{across} {down} 1 0 {deepest} 10 3 {step}").1
-  map = grid.cut_text("block lengths in mm\n").1 else panic("a grid has a map")
-  expect_heading_suits(grid.lines()[0], map.cut_text("\n\n").0.words().map(word => "{word}"))
+  expect_heading_suits(grid.lines()[0], printed_blocks(grid))
 }
 
 // Rounding can only flatten a panel of a few wells, or one with a coarse step.
@@ -268,4 +277,31 @@ test "a grid says when its deepest cut isn't reached" {
 
   expect lines[18..20] == ["        mm    blocks", "       170        10"]
   expect lines.last_items(2) == ["        30        21", "15268 mm of timber in all"]
+}
+
+// Finds the deepest cut from the printed lengths, and expects to be told if it falls short.
+fn expect_true_depth(across: Int, down: Int, deepest: u32, step: u32) {
+  row = run_line("{across} {deepest} {step}").1
+  grid = run_line("{across} {down} 1 0 {deepest} 0 3 {step}").1
+  grid_cuts = printed_blocks(grid).map(block => Int(deepest) - block)
+  for (printed, cuts) in [(row, printed_cuts(row)), (grid, grid_cuts)] {
+    reached = cuts.max() else panic("a panel has a well")
+    expect printed.count("deepest") == Int(reached != deepest)
+    if reached != deepest {
+      expect printed.lines()[1]
+        == "the deepest cut is {reached} mm, since {deepest} isn't a multiple of {step}"
+    }
+  }
+}
+
+test "any panel says so exactly when no well is as deep as was asked for" (
+  across: Count,
+  down: Count,
+  deepest: Length,
+  step: Length,
+) {
+  expect_true_depth(across, down, deepest, step)
+
+  // A small step often divides the deepest cut.
+  expect_true_depth(across, down, deepest, 1 + step % 6)
 }
