@@ -1,7 +1,7 @@
 # Notes
 
 ## Open questions
-- **What if the deepest cut isn't a multiple of the step?** The nearest multiple can then be deeper than you allowed: with a deepest cut of 90 in steps of 20, the deepest well would get 100. Rule 6 forbids that, so such a well gets the deepest multiple that's allowed, here 80. That can be more than half a step from its exact depth, but is less than a whole one. Blocks and the frequency still go by the deepest cut that you gave, so no block is then as short as your shortest. Would you rather have such a step refused?
+None.
 
 ## Rules that must always hold
 1. Sums, products and powers are what ordinary wide arithmetic and a remainder would give, for every odd modulus from 3 to 2^64 - 1.
@@ -29,7 +29,7 @@
 - A cut that's exactly halfway between two units rounds up. A coarse unit can make cuts equal, or 0.
 - I can give a step from 1 to 4,294,967,295 for a row panel's cuts, and for a grid's cuts, blocks and cutting list. A step of 0 is refused, and I'm told why.
 - With a step, a cut is the multiple that's nearest to the well's exact depth, of those that are no deeper than I allowed. Of two that are equally near, I get the deeper. It's rounded only once. A step above the deepest cut makes every cut 0.
-- The shortest block and the kerf needn't be multiples of the step. The design frequency and the lengths of the demo's bars take no notice of it.
+- The deepest cut, the shortest block and the kerf needn't be multiples of the step. The design frequency and the lengths of the demo's bars take no notice of it.
 - The design frequency takes sound to travel at 343 m/s, and a depth of p before scaling to be half a wavelength.
 - Asking for more depths than memory holds stops the program as out of memory.
 - 0 to the power 0 is 1.

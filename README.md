@@ -140,6 +140,8 @@ Either use takes a step as an optional last number, as in `tmp/demo 7 90 10` or 
 
 A row or a grid whose cuts are all equal scatters nothing, so its heading ends "flat, so not tuned". The rest is still printed, except that a flat row has no bars.
 
+If the deepest cut isn't a multiple of the step, a line straight after the heading says so, as in "the deepest cut is 140 mm, since 150 isn't a multiple of 20". The blocks and the frequency still go by the 150.
+
 ## Speed
 
 These are from one core of a Xeon with AVX-512. To get your own, run `stet build bench/main.stet -o tmp/bench && tmp/bench`.

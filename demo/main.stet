@@ -11,7 +11,7 @@ const longest_bar = 40
 fn print_cutting_list(panel: Panel, deepest_mm: u32, step: Step) {
   cuts = panel.cut_depths(deepest_mm, step)
   is_flat = cuts.all(cut => cut == cuts[0])
-  print_heading(panel.well_count().with_noun("well", "wells"), panel, is_flat, deepest_mm)
+  print_heading(panel.well_count().with_noun("well", "wells"), panel, is_flat, deepest_mm, step)
   Console.print("well    mm")
 
   bars = panel.cut_depths(longest_bar)
@@ -31,13 +31,13 @@ fn print_grid_plans(lengths: [u32; 7], step: Step) {
 
   // Two blocks are equal exactly when their wells' cuts are.
   is_flat = blocks.all(row => row.all(length => length == blocks[0][0]))
-  print_heading(shape, grid.panel, is_flat, deepest)
+  print_heading(shape, grid.panel, is_flat, deepest, step)
   Console.print("finished at {fit.width} mm wide and {fit.height} mm high")
   print_map(blocks)
   print_batches(grid.cutting_list(deepest, shortest, kerf, step))
 }
 
-fn print_heading(size: Str, panel: Panel, is_flat: Bool, deepest_mm: u32) {
+fn print_heading(size: Str, panel: Panel, is_flat: Bool, deepest_mm: u32, step: Step) {
   tuning = if is_flat {
     "flat, so not tuned"
   } else {
@@ -45,6 +45,13 @@ fn print_heading(size: Str, panel: Panel, is_flat: Bool, deepest_mm: u32) {
   }
 
   Console.print("{size} (prime {panel.prime}, root {panel.root}), {tuning}")
+
+  reached = deepest_mm - deepest_mm % step.length
+  if reached < deepest_mm {
+    Console.print(
+      "the deepest cut is {reached} mm, since {deepest_mm} isn't a multiple of {step.length}"
+    )
+  }
 }
 
 fn print_map(blocks: [List<u64>]) {

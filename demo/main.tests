@@ -140,7 +140,8 @@ test "a step of 1 prints the same as no step" {
 test "the longest step makes every cut 0, so the grid is flat" {
   lines = run_line("2 1 1 0 90 10 3 4294967295").1.lines().map(line => "{line}")
   expect lines[0] == "1 row by 2 columns (prime 3, root 2), flat, so not tuned"
-  expect lines[4] == "100 100"
+  expect lines[1] == "the deepest cut is 0 mm, since 90 isn't a multiple of 4294967295"
+  expect lines[5] == "100 100"
 }
 
 test "the demo refuses a bad step, and says why for 0" {
