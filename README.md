@@ -99,6 +99,29 @@ Each cut is the multiple of the step that's nearest to the well's exact depth, o
 
 **It's best to make the deepest cut a multiple of the step.** No well is ever cut deeper than you allowed, so with 90 in steps of 20, the deepest well gets 80 and not 100. Blocks still go by the 90, so the least of them is then 10 longer than your shortest.
 
+## Careful programs
+
+A program that begins with `must only panic explicitly` can rely on the package's claims, with nothing added. Count through a panel's own `well_count()`, or a grid's own `rows` and `columns`, since they may not be the numbers that you asked for.
+
+```stet
+must only panic explicitly
+
+import workshop/soundpanel { Panel }
+import workshop/soundpanel/grids { Grid }
+
+fn main() {
+  Console.print("{90 - Panel.near(6).cut_depths(90)[0]}")  // 45
+
+  grid = Grid.near(3, 4)
+  cuts = grid.cut_depths(4)
+  for row in 0..grid.rows {
+    for column in 0..grid.columns { Console.print("{4 - cuts[row][column]}") }  // 3, 1, 0, …
+  }
+}
+```
+
+Its first release proves the claims that it relies on, which can take about a minute.
+
 ## The demo
 
 It takes a rough number of wells and the deepest cut in millimeters, and prints a cutting list.
@@ -199,6 +222,7 @@ The claims are at the top of each function, and the mathematics that they name i
 - That a panel uses its prime's least root, by worked examples. The proof that a root is the least covers only `primitive_root`, which `Panel.near` calls.
 - The design frequency, by a worked example, and by the deepest echo's delay in panels of every size. It goes by the depth that you give it, even if a step leaves the panel shallower, or flat.
 - That a grid has the same root and frequency as the row panel for its prime, and what the demo prints.
+- That a careful program is released. test/careful_caller.sh adds the package to one that reads rows, grids, primes and residues.
 - The speed. test/full_size.sh fails if 44 million products, 100,000 large primes, or the largest grid's blocks or cutting list, with or without a step, take over 20 seconds, or if choosing 72 grids takes over one. The times above are only measured, by the programs in bench/, or for grids by hand.
 
 The tests also cover what's proved, in case a claim says the wrong thing. They compare the package with plain versions at the edges of the range and on random words. test/full_size.sh does that in optimized builds, with and without AVX-512: 44 million products, a sieve up to 10 million, GNU factor's count of the primes among the top 4.5 million u64s, composites that fool fewer bases, panels of up to 10 million wells, and the largest grid.

@@ -28,7 +28,7 @@ pub type Grid { pub readonly rows: Int, pub readonly columns: Int, pub readonly 
 pub Grid is Equal
 
 fn Grid.of_shape(shape: Shape) -> Grid {
-  proved require shape.makes_a_grid()
+  require shape.makes_a_grid()
   claim result.rows == shape.rows and result.columns == shape.columns
 
   panel = Panel.near(shape.rows * shape.columns) catch _ { panic("a grid's wells make a panel") }
@@ -157,6 +157,10 @@ pub fn Grid.cut_depths(self, deepest: u32, step: Step = unit_step) -> List<List<
   claim never panics except [root_is_not_primitive]
   claim terminates
   claim is_rectangle(result, @rows, @columns)
+  claim every row in result {
+    every cut in row { cut <= deepest }
+  }
+
   claim every k in 0..@rows * @columns {
     result[k % @rows][k % @columns] == stepped_cut(@panel.depth(k), @rows * @columns, deepest, step)
   }
@@ -181,6 +185,11 @@ inline fn Grid.fold<W: Plain, T: Plain>(
   proved require wells.size == @rows * @columns
   claim is_rectangle(result, @rows, @columns)
   claim every k, well in wells { identical(result[k % @rows][k % @columns], convert(well)) }
+  claim every row in result {
+    every item in row {
+      identical(item, blank) or any well in wells { identical(item, convert(well)) }
+    }
+  }
 
   var map = List.filled(@rows, List.filled(@columns, blank))
   for k, well in wells {
@@ -239,6 +248,10 @@ pub fn Grid.blocks(self, deepest: u32, shortest: u32, step: Step = unit_step) ->
   claim never panics except [root_is_not_primitive]
   claim terminates
   claim is_rectangle(result, @rows, @columns)
+  claim every row in result {
+    every length in row { shortest <= length <= shortest + deepest }
+  }
+
   claim every k in 0..@rows * @columns {
     result[k % @rows][k % @columns] == @stepped_block(@panel.depth(k), deepest, shortest, step)
   }
@@ -250,6 +263,7 @@ pub fn Grid.blocks(self, deepest: u32, shortest: u32, step: Step = unit_step) ->
 
   map = @fold(@panel.cut_depths(deepest, step), u64(0), cut => block_length(cut, deepest, shortest))
   proof map_has_each_depths_block(self, map, deepest, shortest, step)
+  prove every length in cells(map) { length >= shortest }
   map
 }
 

@@ -80,6 +80,7 @@ pub spec fn is_as_near(target: Int, a: Int, b: Int) -> Bool {
 pub fn prime_factors(n: u64) -> List<u64> {
   require n > 0
   claim never panics except [missed_a_factor]
+  claim before missed_a_factor() { not turns_are_exact() }
   claim terminates
   claim product_of(result) == n
   claim result.is_sorted() and every factor in result { is_prime(factor) }
@@ -93,7 +94,7 @@ pub fn prime_factors(n: u64) -> List<u64> {
 
     // The prover can't follow the exact roundings in the search, so its answer is checked.
     is_last = is_prime(rest)
-    next = if is_last { rest } else { least_factor(rest, divisor) }
+    next = if is_last { rest } else { least_factor(rest, divisor) else missed_a_factor() }
     proof if turns_are_exact() and not is_last { least_factor_is_prime(rest, next) }
     if next < divisor or not (is_last or is_prime(next)) { missed_a_factor() }
 

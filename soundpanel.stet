@@ -142,7 +142,7 @@ type Row = [u32; row_size]
 
 // Does what map_singly does, in vectors.
 inline fn Panel.map_in_rows<T: Plain>(self, blank: T, convert: fn(u32) -> T) -> List<T> {
-  proved require @suits_rows()
+  require @suits_rows()
   claim result.size == @prime - 1 and is_primitive_root(@root, @prime)
   claim every well in 0..result.size { identical(result[well], convert(u32(@depth(well)))) }
 
@@ -220,7 +220,7 @@ inline fn flag_ones(flags: Row, row: Row) -> Row {
 
 // Returns the first wells' depths, until the row is full or has `count` of them.
 inline fn Panel.first_powers(self, count: Size) -> Row {
-  proved require @suits_rows()
+  require @suits_rows()
   claim every k in 0..row_size { result[k] < @prime }
   claim every k in 0..min(count, row_size) { result[k] == @depth(k) }
 

@@ -29,7 +29,7 @@ const lanes = 8
 
 // That a turn of the wheel notices a number's least factor, and raises no alarm before it. The
 // prover can't follow the exact roundings that this takes, so it's only tested, and each claim that
-// needs it says so.
+// needs it says so. It calls ordinary code, so keep it out of a `proved require` (see AGENTS.md).
 internal spec fn turns_are_exact() -> Bool {
   opaque
 
@@ -42,14 +42,27 @@ internal spec fn turns_are_exact() -> Bool {
   }
 }
 
-// Returns the least prime factor of a composite, which is known to have none below `from`.
-internal simd fn least_factor(composite: u64, from: u64) -> u64 {
-  proved require if turns_are_exact() {
-    composite > 1 and not is_prime_number(composite) and has_no_factor_below(composite, from)
-  }
+// This keeps the proof below quick, which matters since each program that relies on it repeats it.
+proof fn turn_is_exact(n: u64, middle: u64) {
+  require turns_are_exact(), first_middle <= middle <= max_middle, middle % wheel == 0
+  require has_no_factor_below(n, middle - half_wheel)
+  claim has_factor_near(n, middle) != has_no_factor_below(n, middle + half_wheel)
 
-  claim result > 1 and composite % result == 0
-  claim if turns_are_exact() { has_no_factor_below(composite, result) }
+  unfold turns_are_exact()
+}
+
+// Returns the least prime factor of a composite, which is known to have none below `from`. It only
+// returns none if a turn of the wheel went wrong.
+internal simd fn least_factor(composite: u64, from: u64) -> u64? {
+  spec is_findable = turns_are_exact()
+    and composite > 1
+    and not is_prime_number(composite)
+    and has_no_factor_below(composite, from)
+
+  claim if result is some(factor) { factor > 1 and composite % factor == 0 }
+  claim if is_findable {
+    result is some(factor) and has_no_factor_below(composite, factor)
+  }
 
   if composite % 2 == 0 { return 2 }
   if composite % 3 == 0 { return 3 }
@@ -57,24 +70,20 @@ internal simd fn least_factor(composite: u64, from: u64) -> u64 {
 
   last_middle = composite.isqrt() + half_wheel
   for middle in max(from.round_down(wheel), first_middle)..=last_middle by wheel {
-    invariant if turns_are_exact() { has_no_factor_below(composite, middle - half_wheel) }
+    invariant if is_findable { has_no_factor_below(composite, middle - half_wheel) }
 
+    proof if is_findable { turn_is_exact(composite, middle) }
     if has_factor_near(composite, middle) {
       return first_factor(composite, middle - half_wheel, middle + half_wheel)
-        else missed_a_factor()
     }
   }
 
-  proof if turns_are_exact() { composite_has_a_small_factor(composite, composite.isqrt()) }
-  missed_a_factor()
+  proof if is_findable { composite_has_a_small_factor(composite, composite.isqrt()) }
+  none
 }
 
-// Only a bug in a turn of the wheel could lead here.
-internal fn missed_a_factor() -> never {
-  proved require not turns_are_exact()
-
-  panic("trial division missed a factor")
-}
+// Only a bug in a turn of the wheel could lead here, as `prime_factors` claims.
+internal fn missed_a_factor() -> never { panic("trial division missed a factor") }
 
 // Tries the numbers from about `from` to `to` that are next to a multiple of 6, as every prime
 // above 3 is.
