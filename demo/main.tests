@@ -306,3 +306,9 @@ test "any panel says so exactly when no well is as deep as was asked for" (
   // A small step often divides the deepest cut.
   expect_true_depth(across, down, deepest, 1 + step % 6)
 }
+
+const too_many_wells = "100,000,000 wells is the most that you can ask for"
+
+test "the demo refuses an enormous row, and prints no heading" {
+  expect_refusal("1000000000000 5", too_many_wells)
+}
