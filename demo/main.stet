@@ -6,6 +6,9 @@
 import ../grids { CuttingList, Grid }
 import ../soundpanel { Panel, Step }
 
+// Each well takes memory, so no row or grid is designed for a request of more than this.
+claim before Panel.near(wells) { wells <= 100_000_000 }
+
 const longest_bar = 40
 
 fn print_cutting_list(panel: Panel, deepest_mm: u32, step: Step) {
