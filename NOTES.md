@@ -31,7 +31,8 @@ None.
 - With a step, a cut is the multiple that's nearest to the well's exact depth, of those that are no deeper than I allowed. Of two that are equally near, I get the deeper. It's rounded only once. A step above the deepest cut makes every cut 0.
 - The deepest cut, the shortest block and the kerf needn't be multiples of the step. The design frequency and the lengths of the demo's bars take no notice of it.
 - The design frequency takes sound to travel at 343 m/s, and a depth of p before scaling to be half a wavelength.
-- Asking for more depths than memory holds stops the program as out of memory.
+- Asking the package for more depths than memory holds stops my program as out of memory.
+- The demo's limit is on the wells that I ask for, so asking for 100,000,000 gives 100,000,006.
 - 0 to the power 0 is 1.
 - Prime factors come smallest first, each as often as it divides the number, and 1 has none.
 - A grid's numbers of rows and columns share no factor above 1, and their product plus one is prime. Counting from 0, well k of that prime's row panel goes in row k mod rows and column k mod columns. Its root, cuts and frequency are the row panel's.

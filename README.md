@@ -124,7 +124,7 @@ Its first release proves the claims that it relies on, which can take about a mi
 
 ## The demo
 
-It takes a rough number of wells and the deepest cut in millimeters, and prints a cutting list.
+It takes a rough number of wells and the deepest cut in millimeters, and prints a cutting list. It refuses a request for more than 100,000,000 wells, and exits with 1.
 
 ```text
 $ stet build demo/main.stet -o tmp/demo
@@ -197,6 +197,7 @@ The claims are at the top of each function, and the mathematics that they name i
 - A grid's rows and columns share no factor, and their product plus one is its panel's prime, which `is_prime` accepts.
 - `Grid.near` and `Grid.fit` refuse just what the table says, and `Grid.fit` gives the right reason. No grid is nearer to your shape, or wins a tie. A grid for your space fits it at exactly its finished size, and none that fits has more wells, or wins a tie.
 - A step is refused exactly when it's 0.
+- The demo never asks the package for more than 100,000,000 wells.
 - `Modulus.new`, `Step.new`, the conversions, the arithmetic, `is_prime`, `nearest_prime` and `cutting_list` never panic, unless you mix moduli or sizes, or index past the end.
 
 **Proved, if twelve bases are enough.** That no composite below 2^64 passes them all is a published result (Sorenson and Webster, 2017), which isn't proved here. The claims that need it say `if twelve_rounds_suffice()`.

@@ -23,6 +23,11 @@ test "a number of wells that no panel could have is refused" {
   expect Panel.near(each(Size.max_items() + 1, Int.max_value())) fails :too_many
 }
 
+test "a panel can have far more wells than the demo prints" {
+  panel = Panel.near(1_000_000_000_000)
+  expect panel.prime == 999_999_999_989 and panel.root == 2
+}
+
 // The primes on each side of 2^48 are 59 below it and 21 above.
 test "a request is refused once its nearest panel wouldn't fit in a list" {
   expect Panel.near(Size.max_items() - 20).well_count() == Size.max_items() - 60

@@ -9,7 +9,16 @@ import ../soundpanel { Panel, Step }
 // Each well takes memory, so no row or grid is designed for a request of more than this.
 claim before Panel.near(wells) { wells <= 100_000_000 }
 
+const max_wells = 100_000_000
 const longest_bar = 40
+
+data TooManyWells {}
+
+TooManyWells is Shown {
+  fn text(self) -> Text {
+    "{max_wells.with_commas()} wells is the most that you can ask for"
+  }
+}
 
 fn print_cutting_list(panel: Panel, deepest_mm: u32, step: Step) {
   cuts = panel.cut_depths(deepest_mm, step)
@@ -76,6 +85,13 @@ fn print_batches(list: CuttingList) {
   Console.print("{list.timber} mm of timber in all")
 }
 
+// Whether this is a number above the limit, even one that's too long for an Int.
+fn is_too_many_wells(arg: Str) -> Bool {
+  if arg.to_int() is some(wells) { return wells > max_wells }
+  digits = arg.trim_prefix("+")
+  not digits.is_empty() and digits.bytes.all(byte => byte.is_digit())
+}
+
 fn usage() -> u8 {
   Log.line("usage: demo WELLS DEEPEST_MM [STEP_MM], where all are whole numbers above 0")
   Log.line("   or: demo WIDTH HEIGHT SIDE FIN DEEPEST SHORTEST KERF [STEP], in whole millimeters")
@@ -101,10 +117,11 @@ fn main() -> u8 {
   }
 
   [wells_arg, deepest_arg] = args else return usage()
-  wells = wells_arg.to_int() else return usage()
   deepest = deepest_arg.to_int() else return usage()
   deepest_mm = u32.of(deepest) else return usage()
   if deepest_mm == 0 { return usage() }
+  if is_too_many_wells(wells_arg) { fail TooManyWells {} }
+  wells = wells_arg.to_int() else return usage()
 
   print_cutting_list(Panel.near(wells), deepest_mm, Step.new(step_mm))
   0

@@ -310,5 +310,15 @@ test "any panel says so exactly when no well is as deep as was asked for" (
 const too_many_wells = "100,000,000 wells is the most that you can ask for"
 
 test "the demo refuses an enormous row, and prints no heading" {
-  expect_refusal("1000000000000 5", too_many_wells)
+  expect_refusal(each("1000000000000 5", "100000001 90", "100000001 90 10"), too_many_wells)
+}
+
+test "the limit is given for a row that's too long for the package, or for an Int" {
+  wells = each("9223372036854775807", "9223372036854775808", "+99999999999999999999999")
+  expect_refusal("{wells} 90", too_many_wells)
+}
+
+test "only a number above the limit is too many wells" {
+  expect not is_too_many_wells(each("1000000", "100000000", "0000000000000000000000007"))
+  expect run([each("", "+", "1e30", "-99999999999999999999999"), "90"]) == (2, "")
 }
