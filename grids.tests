@@ -30,9 +30,21 @@ test "the closest grid may have a side above 10,000, or be 14 away" {
   expect Grid.near(5309, 5314).shape() == (5298, 5311)
 }
 
-test "a shape outside 1 to 10,000 is refused" {
+test "a shape with a side up to 10,007 is accepted if it's a grid as it stands" {
+  (wide, tall, largest) = (Grid.near(1, 10_006), Grid.near(10_007, 690), Grid.near(10_004, 10_007))
+  expect wide == Grid.near(1, 10_000) and wide.prime() == 10_007 and wide.root() == 5
+  expect tall == Grid.near(10_000, 690) and tall.prime() == 6_904_831 and tall.root() == 3
+  expect largest.shape() == (10_004, 10_007)
+  expect largest.prime() == 100_110_029 and largest.root() == 2
+}
+
+test "any other shape outside 1 to 10,000 is refused" {
   expect Grid.near(0, 5) fails InvalidShape { rows: 0, columns: 5 }
   expect Grid.near(5, 10_001) fails InvalidShape { rows: 5, columns: 10_001 }
+  expect Grid.near(1, 10_007) fails InvalidShape { rows: 1, columns: 10_007 }
+  expect plain.is_grid(1, 10_008)
+  expect Grid.near(1, 10_008) fails InvalidShape { rows: 1, columns: 10_008 }
+  expect Grid.near(10_008, 1) fails InvalidShape { rows: 10_008, columns: 1 }
 
   bad = each(0, -1, 10_001, Int.min_value(), Int.max_value())
   expect Grid.near(bad, 5) fails InvalidShape { .. }
