@@ -65,6 +65,14 @@ pub fn Grid.near(rows: Int, columns: Int) -> Grid fails InvalidShape {
   Grid.of_shape(nearest_shape(Shape { rows, columns }))
 }
 
+// A grid's own shape gives it again. That no request gives a longer side than this is only tested.
+pub proof fn shape_gives_the_grid_again(grid: Grid) {
+  require grid.rows <= 10_007, grid.columns <= 10_007
+  claim Grid.near(grid.rows, grid.columns) returns again
+    and again.rows == grid.rows
+    and again.columns == grid.columns
+}
+
 // A grid with its finished size, which includes the outer fins.
 pub data FittedGrid { grid: Grid, width: u32, height: u32 }
 

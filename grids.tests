@@ -51,10 +51,21 @@ test "any other shape outside 1 to 10,000 is refused" {
   expect Grid.near(5, bad) fails InvalidShape { .. }
 }
 
+// Moving a request toward its grid keeps that grid the nearest. So each grid with a side above
+// 10,000 that any request gives is also given by one of these.
+test "the grid for every request at the limit can be had again by its shape" {
+  for edge in 1..=10_000 {
+    for grid in [Grid.near(edge, 10_000), Grid.near(10_000, edge)] {
+      expect Grid.near(grid.rows, grid.columns) == grid
+    }
+  }
+}
+
 fn expect_nearest(rows: Int, columns: Int) {
   grid = Grid.near(rows, columns)
   expect grid.shape() == plain.nearest_grid(rows, columns)
   expect grid.prime() == u64(grid.rows * grid.columns + 1)
+  expect Grid.near(grid.rows, grid.columns) == grid
 
   row = Panel.near(grid.rows * grid.columns)
   expect grid.root() == row.root and grid.design_frequency(90.5) == row.design_frequency(90.5)
