@@ -20,6 +20,7 @@ None.
 14. With a step, every cut is a multiple of it.
 15. A step of 1 gives the same answers as no step.
 16. The demo names a frequency exactly when the panel's cuts aren't all equal.
+17. Any grid that I'm given, I can get again by its rows and columns.
 
 ## Other rules
 - There's no well of depth zero, so a panel for the prime p has p - 1 wells.
@@ -36,7 +37,7 @@ None.
 - 0 to the power 0 is 1.
 - Prime factors come smallest first, each as often as it divides the number, and 1 has none.
 - A grid's numbers of rows and columns share no factor above 1, and their product plus one is prime. Counting from 0, well k of that prime's row panel goes in row k mod rows and column k mod columns. Its root, cuts and frequency are the row panel's.
-- By shape, I ask for 1 to 10,000 rows and columns, or I'm refused. The closest grid has the least difference in rows plus difference in columns, and may have a side above 10,000. A tie goes to fewer wells, and then to fewer rows.
+- By shape, I ask for 1 to 10,000 rows and columns, or up to 10,007 if my shape is a grid as it stands. Otherwise I'm refused. The closest grid has the least difference in rows plus difference in columns, and may have a side above 10,000. A tie goes to fewer wells, and then to fewer rows.
 - By space, columns run across the width, and n wells take n sides and n + 1 fins. A tie goes to the smaller difference between rows and columns, and then to fewer rows.
 - A space is refused if the side is 0, or else if not even one well fits, or else if more than 10,000 would fit along either edge. I'm told which.
 - A block's length is the shortest block plus the deepest cut that I gave, less its well's cut.

@@ -71,7 +71,7 @@ The lengths that you give are u32s, all in one unit. Blocks and timber come back
 
 | Call | What it does |
 |-|-|
-| `Grid.near(rows, columns)` | Finds the grid with the least difference in rows plus difference in columns. A tie goes to fewer wells, and then fewer rows. It fails unless each is from 1 to 10,000, though the grid may have a few more. |
+| `Grid.near(rows, columns)` | Finds the grid with the least difference in rows plus difference in columns. A tie goes to fewer wells, and then fewer rows. It fails unless each is from 1 to 10,000, or the shape is a grid as it stands with no side above 10,007. So you can get any grid again by its rows and columns. |
 | `Grid.fit(width, height, side, fin)` | Finds the `grid` with the most wells that fits, and its finished `width` and `height`. Columns run across the width, and n wells take n sides and n + 1 fins. A tie goes to the smaller difference between rows and columns, and then fewer rows. It fails with `:zero_side`, or else `:no_well_fits`, or else `:too_many_fit` if over 10,000 would along an edge. |
 | `grid.rows`, `grid.columns`, `grid.prime()`, `grid.root()`, `grid.panel` | Give its shape, its prime and root, and the row panel that it's folded from. |
 | `grid.depths()`, `grid.cut_depths(deepest)` | Give the row panel's depths or cuts, as a list of rows. They take 16 and 8 bytes a well while they work, and half that afterward. |
@@ -178,7 +178,7 @@ These are from one core of a Xeon with AVX-512. To get your own, run `stet build
 | The depths of a panel with 10,000,000 wells | 0.012 s |
 | Factoring a product of two 32-bit primes, which is the slowest case | 0.14 s |
 
-Choosing a grid takes under a millisecond. The largest is 9,999 by 10,000, and its depths, cuts, blocks and cutting list take up to about a second and 1.6 GB each, or up to 2.5 s with a step above 1. The demo takes 30 s to print its plans with the longest lengths, which come to 3 GB.
+Choosing a grid takes under a millisecond. The largest is 10,004 by 10,007, and its depths, cuts, blocks and cutting list take up to about a second and 1.6 GB each, or up to 2.5 s with a step above 1. The demo takes 30 s to print its plans with the longest lengths, which come to 3 GB.
 
 bench/load.stet is a longer run that mixes all of those with lists, over 1,000 moduli. It takes 1.9 s, or 2.7 s with only AVX2. It needs 120 MB, nearly all of it for the depths and cuts of its largest panel.
 
@@ -196,6 +196,7 @@ The claims are at the top of each function, and the mathematics that they name i
 - `nearest_prime` and `Panel.near` choose the closest number that `is_prime` accepts, and the smaller one in a tie. `primitive_root` refuses exactly the numbers that `is_prime` does, and no number below its answer is a primitive root.
 - A grid's rows and columns share no factor, and their product plus one is its panel's prime, which `is_prime` accepts.
 - `Grid.near` and `Grid.fit` refuse just what the table says, and `Grid.fit` gives the right reason. No grid is nearer to your shape, or wins a tie. A grid for your space fits it at exactly its finished size, and none that fits has more wells, or wins a tie.
+- Given the rows and columns of any grid with no side above 10,007, `Grid.near` returns a grid of that same shape.
 - A step is refused exactly when it's 0.
 - The demo never asks the package for more than 100,000,000 wells.
 - `Modulus.new`, `Step.new`, the conversions, the arithmetic, `is_prime`, `nearest_prime` and `cutting_list` never panic, unless you mix moduli or sizes, or index past the end.
@@ -223,6 +224,7 @@ The claims are at the top of each function, and the mathematics that they name i
 - That a panel uses its prime's least root, by worked examples. The proof that a root is the least covers only `primitive_root`, which `Panel.near` calls.
 - The design frequency, by a worked example, and by the deepest echo's delay in panels of every size. It goes by the depth that you give it, even if a step leaves the panel shallower, or flat.
 - That a grid has the same root and frequency as the row panel for its prime, and what the demo prints.
+- That no request gives a side above 10,007. The tests ask again for the grid of every request with a side of 10,000, which reach as far as any do.
 - That a careful program is released. test/careful_caller.sh adds the package to one that reads rows, grids, primes and residues.
 - The speed. test/full_size.sh fails if 44 million products, 100,000 large primes, or the largest grid's blocks or cutting list, with or without a step, take over 20 seconds, or if choosing 72 grids takes over one. The times above are only measured, by the programs in bench/, or for grids by hand.
 

@@ -12,7 +12,7 @@ import ./definitions {
 import ./primes
 import ./proofs/folding { folding_reorders, is_reordering, places_differ }
 import ./proofs/orbits { powers_are_the_residues }
-import ./shapes { Shape, largest_shape, max_edge, max_found_edge, nearest_shape }
+import ./shapes { Shape, largest_shape, max_edge, max_exact_edge, max_found_edge, nearest_shape }
 import ./soundpanel { Panel, Step, nearest, root_is_not_primitive, scaled, stepped_cut, unit_step }
 import ./trial_division { missed_a_factor }
 
@@ -45,11 +45,18 @@ InvalidShape is Shown {
 
 // Returns the grid for which the difference in rows plus the difference in columns is least. A tie
 // goes to fewer wells, and then to fewer rows. You can ask for 1 to 10,000 of each, and may get a
-// few more than that. It takes no memory until you ask for its wells.
+// few more than that. So that you can get those again, a shape that's a grid as it stands may have
+// up to 10,007. It takes no memory until you ask for its wells.
 pub fn Grid.near(rows: Int, columns: Int) -> Grid fails InvalidShape {
+  spec is_exact = 1 <= rows <= 10_007
+    and 1 <= columns <= 10_007
+    and is_gcd(1, rows, columns)
+    and primes.is_prime(u64(rows * columns + 1))
+
   claim never panics except [primes.found_no_root, missed_a_factor]
   claim terminates
-  claim succeeds == (1 <= rows <= 10_000 and 1 <= columns <= 10_000)
+  claim succeeds == ((1 <= rows <= 10_000 and 1 <= columns <= 10_000) or is_exact)
+  claim if succeeds and is_exact { result.rows == rows and result.columns == columns }
   claim if succeeds {
     every r: Int, c: Int {
       if is_grid(r, c) {
@@ -58,19 +65,23 @@ pub fn Grid.near(rows: Int, columns: Int) -> Grid fails InvalidShape {
     }
   }
 
-  if not (1 <= rows <= max_edge and 1 <= columns <= max_edge) {
+  if not (1 <= rows <= max_exact_edge and 1 <= columns <= max_exact_edge) {
     fail InvalidShape { rows, columns }
   }
 
-  Grid.of_shape(nearest_shape(Shape { rows, columns }))
+  wanted = Shape { rows, columns }
+  if wanted.makes_a_grid() { return Grid.of_shape(wanted) }
+  if rows > max_edge or columns > max_edge { fail InvalidShape { rows, columns } }
+  Grid.of_shape(nearest_shape(wanted))
 }
 
 // A grid's own shape gives it again. That no request gives a longer side than this is only tested.
 pub proof fn shape_gives_the_grid_again(grid: Grid) {
   require grid.rows <= 10_007, grid.columns <= 10_007
-  claim Grid.near(grid.rows, grid.columns) returns again
-    and again.rows == grid.rows
-    and again.columns == grid.columns
+  claim Grid.near(grid.rows, grid.columns) never fails
+  claim if Grid.near(grid.rows, grid.columns) returns again {
+    again.rows == grid.rows and again.columns == grid.columns
+  }
 }
 
 // A grid with its finished size, which includes the outer fins.

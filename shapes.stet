@@ -3,8 +3,12 @@
 import ./definitions { is_as_large, is_as_near_in_shape, is_gcd, is_grid, shape_distance }
 import ./primes
 
-// The most wells along an edge that can be asked for.
+// The most wells along an edge that a search can be asked for.
 internal const max_edge = 10_000
+
+// The longest side that any search gives, as the tests show. A shape that's exactly a grid can be
+// asked for up to this.
+internal const max_exact_edge = 10_007
 
 // One well makes a grid, so the nearest is less than 2 * max_edge from any request. In fact it's
 // within 14, but this is enough to show that no length overflows.

@@ -238,7 +238,7 @@ fn main() {
   check_panel(10_000_000)
 
   check_time("choosing 72 grids", check_choosing_grids, limit: 1s)
-  largest = Grid.near(10_000, 10_000)
+  largest = Grid.near(10_004, 10_007)
   check_time("the largest grid's blocks", () => check_blocks(largest))
   check_time("the largest grid's cutting list", () => check_cutting_list(largest))
   check_time("the largest grid's plans in steps", () => check_plans_in_steps(largest))
