@@ -15,9 +15,7 @@ pub simd fn Modulus.residues(self, numbers: [u64]) -> Residues {
   claim result.size() == numbers.size and result.modulus == self
   claim every i, n in numbers { result.at(i).value() == n % @value }
 
-  prove every n in numbers { @meaning(@product(@radix_squared, n)) == n % @value } by {
-    meaning_of_conversion(self, n)
-  }
+  prove every n in numbers { @meaning(@product(@radix_squared, n)) == n % @value }
 
   Residues { forms: @reduced_multiples(@radix_squared, numbers), modulus: self }
 }

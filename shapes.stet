@@ -107,8 +107,6 @@ internal fn largest_shape(room: Shape) -> Shape {
   // Going from the largest down finds a good one early, and then most rows end at their first try.
   var best = Shape { rows: 1, columns: 1 }
   for rows in reverse 1..room.rows + 1 {
-    invariant best.makes_a_grid() and best.rows <= room.rows and best.columns <= room.columns
-
     for columns in reverse 1..room.columns + 1 {
       invariant every r in rows..=room.rows {
         every c in 1..=room.columns {

@@ -154,6 +154,8 @@ inline fn Panel.map_in_rows<T: Plain>(self, blank: T, convert: fn(u32) -> T) -> 
   while at + row_size < half {
     invariant 0 <= at < half and wells.size == 2 * half
     invariant every k in 0..min(half, row_size) { row[k] == @depth(at + k) }
+
+    // Both halves are filled in side by side.
     invariant every well in 0..at {
       identical(wells[well], convert(u32(@depth(well))))
         and identical(wells[half + well], convert(prime -% u32(@depth(well))))

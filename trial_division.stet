@@ -47,8 +47,6 @@ proof fn turn_is_exact(n: u64, middle: u64) {
   require turns_are_exact(), first_middle <= middle <= max_middle, middle % wheel == 0
   require has_no_factor_below(n, middle - half_wheel)
   claim has_factor_near(n, middle) != has_no_factor_below(n, middle + half_wheel)
-
-  unfold turns_are_exact()
 }
 
 // Returns the least prime factor of a composite, which is known to have none below `from`. It only
@@ -70,6 +68,7 @@ internal simd fn least_factor(composite: u64, from: u64) -> u64? {
 
   last_middle = composite.isqrt() + half_wheel
   for middle in max(from.round_down(wheel), first_middle)..=last_middle by wheel {
+    // The turns go in order, so the first that has a factor has the least.
     invariant if is_findable { has_no_factor_below(composite, middle - half_wheel) }
 
     proof if is_findable { turn_is_exact(composite, middle) }

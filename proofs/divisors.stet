@@ -15,6 +15,7 @@ pub proof fn neighbors_of_six_suffice(n: Int, multiple: Int) {
     has_no_factor_below(n, if n % (multiple + 1) == 0 { multiple + 1 } else { multiple + 5 })
   }
 
+  // The numbers that are skipped are multiples of 2 or 3.
   divisor_of_a_factor(n, multiple + 2, 2)
   divisor_of_a_factor(n, multiple + 3, 3)
 }
