@@ -225,7 +225,7 @@ The claims are at the top of each function, and the mathematics that they name i
 - The design frequency, by a worked example, and by the deepest echo's delay in panels of every size. It goes by the depth that you give it, even if a step leaves the panel shallower, or flat.
 - That a grid has the same root and frequency as the row panel for its prime, and what the demo prints.
 - That no request gives a side above 10,007. The tests ask again for the grid of every request with a side of 10,000, which reach as far as any do.
-- That a careful program is released. test/careful_caller.sh adds the package to one that reads rows, grids, primes and residues.
+- That a careful program is released. test/careful_caller.sh adds the package to one that reads a row and a grid. slow/careful_caller.sh, which is run by hand, does so for any row or grid, and for primes and residues.
 - The speed. test/full_size.sh fails if 44 million products, 100,000 large primes, or the largest grid's blocks or cutting list, with or without a step, take over 20 seconds, or if choosing 72 grids takes over one. The times above are only measured, by the programs in bench/, or for grids by hand.
 
 The tests also cover what's proved, in case a claim says the wrong thing. They compare the package with plain versions at the edges of the range and on random words. test/full_size.sh does that in optimized builds, with and without AVX-512: 44 million products, a sieve up to 10 million, GNU factor's count of the primes among the top 4.5 million u64s, composites that fool fewer bases, panels of up to 10 million wells, and the largest grid.
