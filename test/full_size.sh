@@ -1,14 +1,12 @@
 #!/bin/sh
 # Runs tests/full_size.stet as an optimized build, since other tests run vector code a lane at a
-# time. It runs again without AVX-512, which most machines don't have.
+# time.
 set -e
 folder=$(mktemp -d)
 trap 'rm -rf "$folder"' EXIT
 
 stet build tests/full_size.stet -o "$folder/widest"
 "$folder/widest"
-stet build tests/full_size.stet --no-avx512 -o "$folder/narrower"
-"$folder/narrower"
 
 # The demo prints a heading, the table's heading and a line for each of 1,000,002 wells.
 stet build demo/main.stet -o "$folder/demo"
