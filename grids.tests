@@ -15,6 +15,11 @@ test "a grid has its row panel's prime, root and frequency" {
   expect large.shape() == (12, 13) and large.prime() == 157 and large.root() == 5
 }
 
+test "a grid with its rows and columns swapped is another grid, with the same row panel" {
+  (wide, tall) = (Grid.near(3, 4), Grid.near(4, 3))
+  expect wide != tall and wide.panel == tall.panel
+}
+
 test "the closest grid is chosen, and in a tie the one with fewer wells, and then fewer rows" {
   expect Grid.near(1, 7).shape() == (1, 6)
   expect Grid.near(2, 2).shape() == (1, 2)

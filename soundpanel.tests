@@ -18,6 +18,11 @@ test "the closest panel is chosen, and the smaller one in a tie" {
   expect [7, 8, 9, 10, 11].map(wells => Panel.near(wells).well_count()) == [6, 6, 10, 10, 10]
 }
 
+test "two requests give equal panels only if they lead to the same prime" {
+  expect Panel.near(7) == Panel.near(8)
+  expect Panel.near(8) != Panel.near(9)
+}
+
 test "a number of wells that no panel could have is refused" {
   expect Panel.near(each(0, -1, Int.min_value())) fails :too_few
   expect Panel.near(each(Size.max_items() + 1, Int.max_value())) fails :too_many
@@ -111,6 +116,13 @@ test "a well whose nearest multiple is too deep gets the one before it" {
 
   // The nearest multiple for the deeper well is 2^32.
   expect Panel.near(2).cut_depths(0xffff_ffff, Step.new(1 << 31)) == [1 << 31, 1 << 31]
+}
+
+test "a row of 16 wells is cut in steps of 5, to no more than 98" {
+  panel = Panel.near(16)
+  expect panel.prime == 17 and panel.root == 3
+  expect panel.cut_depths(98, Step.new(5))
+    == [20, 55, 60, 80, 30, 90, 65, 95, 85, 50, 45, 25, 75, 10, 35, 5]
 }
 
 fn expect_plain_stepped_cuts(panel: Panel, deepest: u32, step: u32) {

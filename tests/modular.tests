@@ -159,6 +159,14 @@ test "lists of residues agree with the plain version, whatever their size" (seed
   expect_plain_lists(left, right, random_modulus(edit rng))
 }
 
+test "lists are equal if they have the same modulus, and the same residues in order" {
+  modulus = Modulus.new(101)
+  xs = modulus.residues([20, 30])
+  expect xs == modulus.residues([121, 131])
+  expect xs != modulus.residues([30, 20])
+  expect xs != Modulus.new(103).residues([20, 30])
+}
+
 test "lists of different moduli or sizes can't be multiplied" {
   sim.allow_panics(2)
   xs = Modulus.new(7).residues([1, 2])
