@@ -1,14 +1,57 @@
 import system { FakeEnv, FakeLog, FakeStdout }
 
-fn run(arguments: List<Text>) -> (u8, Text) {
-  var stdout = FakeStdout.new()
-  code = with Console = edit stdout, Log = FakeLog.new(), Env = FakeEnv { arguments } { main() }
-  (code, stdout.out.utf8_lossy())
+const zero_step = "a step can't be 0, since every cut has to be a multiple of it"
+const too_few_wells = "a panel needs at least one well"
+const too_many_wells = "100,000,000 wells is the most that you can ask for"
+
+type Count = Int where 1 <= it <= 20
+type Length = u32 where it > 0
+
+// Returns the exit code, standard output, and the lines on standard error.
+fn run(arguments: List<Text>) -> (u8, Text, List<Text>) {
+  var stdout = FakeStdout.new(), log = FakeLog.new()
+  code = with Console = edit stdout, Log = edit log, Env = FakeEnv { arguments } { main() }
+  (code, stdout.out.utf8_lossy(), log.lines)
 }
 
-test "the demo prints a cutting list" {
-  (code, printed) = run(["5", "80"])
-  expect code == 0
+fn words_of(line: Str) -> List<Text> { line.words().map(word => "{word}") }
+
+// Returns what the demo prints for a request that it has to accept.
+fn output_of(line: Str) -> Text {
+  (code, printed, errors) = run(words_of(line))
+  expect code == 0 and errors.is_empty()
+  printed
+}
+
+fn expect_refusal(line: Str, reason: Str) {
+  expect run(words_of(line)) == (1, "", ["error: {reason}"])
+}
+
+fn expect_usage(arguments: List<Text>) {
+  (code, printed, errors) = run(arguments)
+  expect code == 2 and printed == ""
+  expect errors == [
+    "usage: demo WELLS DEEPEST_MM [STEP_MM], where all are whole numbers above 0",
+    "   or: demo WIDTH HEIGHT SIDE FIN DEEPEST SHORTEST KERF [STEP], in whole millimeters",
+  ]
+}
+
+fn read_length(word: Str) -> Int { word.to_int() else panic("a length is a number") }
+
+fn printed_cuts(row: Str) -> List<Int> {
+  table = row.cut_text("well    mm\n").1 else panic("a row has a table")
+  table.lines().map(line => read_length(line.words().list()[1]))
+}
+
+fn printed_blocks(grid: Str) -> List<Int> {
+  map = grid.cut_text("block lengths in mm\n").1 else panic("a grid has a map")
+  map.cut_text("\n\n").0.words().map(read_length)
+}
+
+// Rows.
+
+test "the demo prints a row's cuts" {
+  printed = output_of("5 80")
   expect printed.lines() == [
     "4 wells (prime 5, root 2), tuned to 1715 Hz",
     "well    mm",
@@ -19,18 +62,24 @@ test "the demo prints a cutting list" {
   ]
 }
 
-test "the demo refuses bad arguments" {
-  expect run(["5"]) == (2, "")
-  expect run(["five", "80"]) == (2, "")
-  expect run(["5", each("0", "-1", "4294967296")]) == (2, "")
-  expect run(["0", "80"]) == (1, "")
+test "the demo prints a row's cuts in steps, with the same frequency and bars" {
+  printed = output_of("7 90 10")
+  expect printed.lines() == [
+    "6 wells (prime 7, root 3), tuned to 1633 Hz",
+    "well    mm",
+    "   1    50  ####################",
+    "   2    30  #############",
+    "   3    90  ########################################",
+    "   4    60  ###########################",
+    "   5    80  #################################",
+    "   6    20  #######",
+  ]
 }
 
-fn run_line(line: Str) -> (u8, Text) { run(line.words().map(word => "{word}")) }
+// Grids.
 
 test "the demo prints a grid's plans" {
-  (code, printed) = run_line("200 150 45 3 90 10 3")
-  expect code == 0
+  printed = output_of("200 150 45 3 90 10 3")
   expect printed.lines()[..11] == [
     "3 rows by 4 columns (prime 13, root 2), tuned to 1759 Hz",
     "finished at 195 mm wide and 147 mm high",
@@ -48,8 +97,17 @@ test "the demo prints a grid's plans" {
   expect printed.lines()[20..] == ["        10         1", "648 mm of timber in all"]
 }
 
+test "the demo prints a grid's plans in steps" {
+  printed = output_of("600 600 45 0 150 20 3 5")
+  lines = printed.lines()
+  expect lines[0] == "12 rows by 13 columns (prime 157, root 5), tuned to 1136 Hz"
+  expect lines[4] == "165  25 105 100 135  95 110 150 105  40 145 135 150"
+  expect lines[17..19] == ["        mm    blocks", "       170         2"]
+  expect lines[18 + 30..] == ["        20         3", "15198 mm of timber in all"]
+}
+
 test "the map's columns line up, and a block of length 0 is only on the map" {
-  expect run_line("2 3 1 0 150 0 2").1.lines()[3..] == [
+  expect output_of("2 3 1 0 150 0 2").lines()[3..] == [
     "block lengths in mm",
     " 75  50",
     " 25 100",
@@ -66,7 +124,7 @@ test "the map's columns line up, and a block of length 0 is only on the map" {
 }
 
 test "the demo prints the longest lengths exactly" {
-  expect run_line("2 1 1 0 4294967295 4294967295 4294967295").1.lines()[4..] == [
+  expect output_of("2 1 1 0 4294967295 4294967295 4294967295").lines()[4..] == [
     "4294967295 6442450942",
     "",
     "        mm    blocks",
@@ -76,183 +134,15 @@ test "the demo prints the longest lengths exactly" {
   ]
 }
 
-test "a grid with a deepest cut of 0 has no frequency" {
-  (code, printed) = run_line("51 51 45 3 0 10 3")
-  expect code == 0
-  expect printed.lines()[0] == "1 row by 1 column (prime 2, root 1), flat, so not tuned"
-  expect printed.lines().last() == "13 mm of timber in all"
-}
-
-test "the demo refuses a bad length in any place" {
-  var arguments: List<Text> = ["200", "150", "45", "3", "90", "10", "3"]
-  expect run(copy arguments[..6]) == (2, "")
-  arguments[each(0..7)] = each("ten", "1.5", "-1", "4294967296")
-  expect run(arguments) == (2, "")
-}
-
-test "the demo says why a space is refused" {
-  (line, reason) = each(
-    ("600 600 0 3 90 10 3", "a well's side can't be 0"),
-    ("50 600 45 3 90 10 3", "not even one well fits in the space"),
-    ("10001 5 1 0 90 10 3", "more than 10,000 wells would fit along an edge"),
-  )
-
-  expect_refusal(line, reason)
-}
-
-fn expect_refusal(line: Str, reason: Str) {
-  var stdout = FakeStdout.new(), log = FakeLog.new()
-  arguments = line.words().map(word => "{word}")
-  code = with Console = edit stdout, Log = edit log, Env = FakeEnv { arguments } { main() }
-  expect code == 1 and log.lines == ["error: {reason}"] and stdout.out.is_empty()
-}
-
-test "the demo prints a row's cuts in steps, with the same frequency and bars" {
-  (code, printed) = run_line("7 90 10")
-  expect code == 0
-  expect printed.lines() == [
-    "6 wells (prime 7, root 3), tuned to 1633 Hz",
-    "well    mm",
-    "   1    50  ####################",
-    "   2    30  #############",
-    "   3    90  ########################################",
-    "   4    60  ###########################",
-    "   5    80  #################################",
-    "   6    20  #######",
-  ]
-}
-
-test "the demo prints a grid's plans in steps" {
-  (code, printed) = run_line("600 600 45 0 150 20 3 5")
-  lines = printed.lines()
-  expect code == 0
-  expect lines[0] == "12 rows by 13 columns (prime 157, root 5), tuned to 1136 Hz"
-  expect lines[4] == "165  25 105 100 135  95 110 150 105  40 145 135 150"
-  expect lines[17..19] == ["        mm    blocks", "       170         2"]
-  expect lines[18 + 30..] == ["        20         3", "15198 mm of timber in all"]
-}
+// Steps, and a deepest cut that they keep from being reached.
 
 test "a step of 1 prints the same as no step" {
   line = each("7 90", "600 600 45 0 150 20 3", "51 51 45 3 0 10 3")
-  expect run_line("{line} 1") == run_line(line)
-}
-
-test "the longest step makes every cut 0, so the grid is flat" {
-  lines = run_line("2 1 1 0 90 10 3 4294967295").1.lines().map(line => "{line}")
-  expect lines[0] == "1 row by 2 columns (prime 3, root 2), flat, so not tuned"
-  expect lines[1] == "the deepest cut is 0 mm, since 90 isn't a multiple of 4294967295"
-  expect lines[5] == "100 100"
-}
-
-test "the demo refuses a bad step, and says why for 0" {
-  line = each("7 90", "600 600 45 0 150 20 3")
-  expect_refusal("{line} 0", "a step can't be 0, since every cut has to be a multiple of it")
-  expect run_line("{line} {each("five", "2.5", "-5", "4294967296", "5 5")}") == (2, "")
-}
-
-test "a flat row isn't called tuned, and has no bars" {
-  (code, printed) = run_line("2 90 90")
-  expect code == 0
-  expect printed.lines()
-    == ["2 wells (prime 3, root 2), flat, so not tuned", "well    mm", "   1    90", "   2    90"]
-}
-
-test "a single well is flat" {
-  expect run_line("1 90").1.lines()
-    == ["1 well (prime 2, root 1), flat, so not tuned", "well    mm", "   1    90"]
-  expect run_line("51 51 45 3 90 10 3").1.lines()[..2] == [
-    "1 row by 1 column (prime 2, root 1), flat, so not tuned",
-    "finished at 51 mm wide and 51 mm high",
-  ]
-}
-
-test "a step above the deepest cut makes a row flat" {
-  (code, printed) = run_line("7 90 91")
-  expect code == 0
-  expect printed.lines()[0] == "6 wells (prime 7, root 3), flat, so not tuned"
-  expect printed.lines()[1..3]
-    == ["the deepest cut is 0 mm, since 90 isn't a multiple of 91", "well    mm"]
-  expect printed.lines()[3..]
-    == ["   1     0", "   2     0", "   3     0", "   4     0", "   5     0", "   6     0"]
-}
-
-test "a step above the deepest cut makes a grid flat" {
-  (code, printed) = run_line("600 600 45 0 150 20 3 151")
-  expect code == 0
-  expect printed.lines()[0] == "12 rows by 13 columns (prime 157, root 5), flat, so not tuned"
-  expect printed.lines()[1] == "the deepest cut is 0 mm, since 150 isn't a multiple of 151"
-  expect printed.lines().last_items(2) == ["       170       156", "26988 mm of timber in all"]
-}
-
-test "two different cuts are enough to keep a row's frequency and bars" {
-  expect run_line("2 90").1.lines() == [
-    "2 wells (prime 3, root 2), tuned to 1270 Hz",
-    "well    mm",
-    "   1    90  ########################################",
-    "   2    45  ####################",
-  ]
-
-  expect run_line("6 90 90").1.lines() == [
-    "6 wells (prime 7, root 3), tuned to 1633 Hz",
-    "well    mm",
-    "   1    90  ####################",
-    "   2     0  #############",
-    "   3    90  ########################################",
-    "   4    90  ###########################",
-    "   5    90  #################################",
-    "   6     0  #######",
-  ]
-}
-
-fn read_length(word: Str) -> Int { word.to_int() else panic("a length is a number") }
-
-fn printed_cuts(row: Str) -> List<Int> {
-  table = row.cut_text("well    mm\n").1 else panic("a row has a table")
-  table.lines().map(line => read_length(line.words().list()[1]))
-}
-
-fn printed_blocks(grid: Str) -> List<Int> {
-  map = grid.cut_text("block lengths in mm\n").1 else panic("a grid has a map")
-  map.cut_text("\n\n").0.words().map(read_length)
-}
-
-// Judges the heading by the lengths that are printed below it, which are what gets built.
-fn expect_heading_suits(heading: Str, lengths: [Int]) {
-  is_flat = Set.of(lengths).size == 1
-  expect not lengths.is_empty()
-  expect heading.ends_with(", flat, so not tuned") == is_flat
-  expect heading.contains(" Hz") == not is_flat
-}
-
-fn expect_true_tuning(across: Int, down: Int, deepest: u32, step: u32) {
-  row = run_line("{across} {deepest} {step}").1
-  expect_heading_suits(row.lines()[0], printed_cuts(row))
-  expect row.contains("#") == row.contains(" Hz")
-
-  grid = run_line("{across} {down} 1 0 {deepest} 10 3 {step}").1
-  expect_heading_suits(grid.lines()[0], printed_blocks(grid))
-}
-
-// Rounding can only flatten a panel of a few wells, or one with a coarse step.
-test "every small panel has a frequency exactly when its cuts aren't all equal" {
-  expect_true_tuning(each(1..=6), each(1..=3), u32(each(1..=6)), u32(each(1..=7)))
-}
-
-type Count = Int where 1 <= it <= 20
-type Length = u32 where it > 0
-
-test "any panel has a frequency exactly when its cuts aren't all equal" (
-  across: Count,
-  down: Count,
-  deepest: Length,
-  step: Length,
-) {
-  expect_true_tuning(across, down, deepest, step)
+  expect output_of("{line} 1") == output_of(line)
 }
 
 test "a row says when its deepest cut isn't reached" {
-  (code, printed) = run_line("6 90 20")
-  expect code == 0
+  printed = output_of("6 90 20")
   expect printed.lines() == [
     "6 wells (prime 7, root 3), tuned to 1633 Hz",
     "the deepest cut is 80 mm, since 90 isn't a multiple of 20",
@@ -267,9 +157,8 @@ test "a row says when its deepest cut isn't reached" {
 }
 
 test "a grid says when its deepest cut isn't reached" {
-  (code, printed) = run_line("600 600 45 0 150 20 3 20")
+  printed = output_of("600 600 45 0 150 20 3 20")
   lines = printed.lines()
-  expect code == 0
   expect lines[..3] == [
     "12 rows by 13 columns (prime 157, root 5), tuned to 1136 Hz",
     "the deepest cut is 140 mm, since 150 isn't a multiple of 20",
@@ -282,8 +171,8 @@ test "a grid says when its deepest cut isn't reached" {
 
 // Finds the deepest cut from the printed lengths, and expects to be told if it falls short.
 fn expect_true_depth(across: Int, down: Int, deepest: u32, step: u32) {
-  row = run_line("{across} {deepest} {step}").1
-  grid = run_line("{across} {down} 1 0 {deepest} 0 3 {step}").1
+  row = output_of("{across} {deepest} {step}")
+  grid = output_of("{across} {down} 1 0 {deepest} 0 3 {step}")
   grid_cuts = printed_blocks(grid).map(block => Int(deepest) - block)
   for (printed, cuts) in [(row, printed_cuts(row)), (grid, grid_cuts)] {
     reached = cuts.max() else panic("a panel has a well")
@@ -307,7 +196,134 @@ test "any panel says so exactly when no well is as deep as was asked for" (
   expect_true_depth(across, down, deepest, 1 + step % 6)
 }
 
-const too_many_wells = "100,000,000 wells is the most that you can ask for"
+// Flat panels.
+
+test "a flat row isn't called tuned, and has no bars" {
+  printed = output_of("2 90 90")
+  expect printed.lines()
+    == ["2 wells (prime 3, root 2), flat, so not tuned", "well    mm", "   1    90", "   2    90"]
+}
+
+test "a single well is flat" {
+  expect output_of("1 90").lines()
+    == ["1 well (prime 2, root 1), flat, so not tuned", "well    mm", "   1    90"]
+  expect output_of("51 51 45 3 90 10 3").lines()[..2] == [
+    "1 row by 1 column (prime 2, root 1), flat, so not tuned",
+    "finished at 51 mm wide and 51 mm high",
+  ]
+}
+
+test "a grid with a deepest cut of 0 has no frequency" {
+  printed = output_of("51 51 45 3 0 10 3")
+  expect printed.lines()[0] == "1 row by 1 column (prime 2, root 1), flat, so not tuned"
+  expect printed.lines().last() == "13 mm of timber in all"
+}
+
+test "a step above the deepest cut makes a row flat" {
+  printed = output_of("7 90 91")
+  expect printed.lines()[0] == "6 wells (prime 7, root 3), flat, so not tuned"
+  expect printed.lines()[1..3]
+    == ["the deepest cut is 0 mm, since 90 isn't a multiple of 91", "well    mm"]
+  expect printed.lines()[3..]
+    == ["   1     0", "   2     0", "   3     0", "   4     0", "   5     0", "   6     0"]
+}
+
+test "a step above the deepest cut makes a grid flat" {
+  printed = output_of("600 600 45 0 150 20 3 151")
+  expect printed.lines()[0] == "12 rows by 13 columns (prime 157, root 5), flat, so not tuned"
+  expect printed.lines()[1] == "the deepest cut is 0 mm, since 150 isn't a multiple of 151"
+  expect printed.lines().last_items(2) == ["       170       156", "26988 mm of timber in all"]
+}
+
+test "the longest step makes every cut 0, so the grid is flat" {
+  lines = output_of("2 1 1 0 90 10 3 4294967295").lines().map(line => "{line}")
+  expect lines[0] == "1 row by 2 columns (prime 3, root 2), flat, so not tuned"
+  expect lines[1] == "the deepest cut is 0 mm, since 90 isn't a multiple of 4294967295"
+  expect lines[5] == "100 100"
+}
+
+test "two different cuts are enough to keep a row's frequency and bars" {
+  expect output_of("2 90").lines() == [
+    "2 wells (prime 3, root 2), tuned to 1270 Hz",
+    "well    mm",
+    "   1    90  ########################################",
+    "   2    45  ####################",
+  ]
+
+  expect output_of("6 90 90").lines() == [
+    "6 wells (prime 7, root 3), tuned to 1633 Hz",
+    "well    mm",
+    "   1    90  ####################",
+    "   2     0  #############",
+    "   3    90  ########################################",
+    "   4    90  ###########################",
+    "   5    90  #################################",
+    "   6     0  #######",
+  ]
+}
+
+// Judges the heading by the lengths that are printed below it, which are what gets built.
+fn expect_heading_suits(heading: Str, lengths: [Int]) {
+  is_flat = Set.of(lengths).size == 1
+  expect not lengths.is_empty()
+  expect heading.ends_with(", flat, so not tuned") == is_flat
+  expect heading.contains(" Hz") == not is_flat
+}
+
+fn expect_true_tuning(across: Int, down: Int, deepest: u32, step: u32) {
+  row = output_of("{across} {deepest} {step}")
+  expect_heading_suits(row.lines()[0], printed_cuts(row))
+  expect row.contains("#") == row.contains(" Hz")
+
+  grid = output_of("{across} {down} 1 0 {deepest} 10 3 {step}")
+  expect_heading_suits(grid.lines()[0], printed_blocks(grid))
+}
+
+// Rounding can only flatten a panel of a few wells, or one with a coarse step.
+test "every small panel has a frequency exactly when its cuts aren't all equal" {
+  expect_true_tuning(each(1..=6), each(1..=3), u32(each(1..=6)), u32(each(1..=7)))
+}
+
+test "any panel has a frequency exactly when its cuts aren't all equal" (
+  across: Count,
+  down: Count,
+  deepest: Length,
+  step: Length,
+) {
+  expect_true_tuning(across, down, deepest, step)
+}
+
+// Refusals.
+
+test "the demo refuses bad arguments" {
+  expect_usage(["5"])
+  expect_usage(["five", "80"])
+  expect_usage(["5", each("0", "-1", "4294967296")])
+  expect_refusal("0 80", too_few_wells)
+}
+
+test "the demo refuses a bad length in any place" {
+  var arguments: List<Text> = ["200", "150", "45", "3", "90", "10", "3"]
+  expect_usage(copy arguments[..6])
+  arguments[each(0..7)] = each("ten", "1.5", "-1", "4294967296")
+  expect_usage(arguments)
+}
+
+test "the demo says why a space is refused" {
+  (line, reason) = each(
+    ("600 600 0 3 90 10 3", "a well's side can't be 0"),
+    ("50 600 45 3 90 10 3", "not even one well fits in the space"),
+    ("10001 5 1 0 90 10 3", "more than 10,000 wells would fit along an edge"),
+  )
+
+  expect_refusal(line, reason)
+}
+
+test "the demo refuses a bad step, and says why for 0" {
+  line = each("7 90", "600 600 45 0 150 20 3")
+  expect_refusal("{line} 0", zero_step)
+  expect_usage(words_of("{line} {each("five", "2.5", "-5", "4294967296", "5 5")}"))
+}
 
 test "the demo refuses an enormous row, and prints no heading" {
   expect_refusal(each("1000000000000 5", "100000001 90", "100000001 90 10"), too_many_wells)
@@ -320,5 +336,5 @@ test "the limit is given for a row that's too long for the package, or for an In
 
 test "only a number above the limit is too many wells" {
   expect not is_too_many_wells(each("1000000", "100000000", "0000000000000000000000007"))
-  expect run([each("", "+", "1e30", "-99999999999999999999999"), "90"]) == (2, "")
+  expect_usage([each("", "+", "1e30", "-99999999999999999999999"), "90"])
 }
