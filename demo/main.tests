@@ -106,6 +106,26 @@ test "the demo prints a grid's plans in steps" {
   expect lines[18 + 30..] == ["        20         3", "15198 mm of timber in all"]
 }
 
+test "the demo plans a panel for a wall space of real size" {
+  printed = output_of("1200 600 45 3 150 20 3 25")
+  expect printed.lines()[..2] == [
+    "12 rows by 23 columns (prime 277, root 5), tuned to 1139 Hz",
+    "finished at 1107 mm wide and 579 mm high",
+  ]
+
+  expect printed.lines()[17..] == [
+    "        mm    blocks",
+    "       170        22",
+    "       145        46",
+    "       120        46",
+    "        95        46",
+    "        70        46",
+    "        45        46",
+    "        20        24",
+    "26898 mm of timber in all",
+  ]
+}
+
 test "the map's columns line up, and a block of length 0 is only on the map" {
   expect output_of("2 3 1 0 150 0 2").lines()[3..] == [
     "block lengths in mm",
@@ -213,10 +233,34 @@ test "a single well is flat" {
   ]
 }
 
+test "a single well has no bar, and says when its deepest cut isn't reached" {
+  expect output_of("1 90 20").lines() == [
+    "1 well (prime 2, root 1), flat, so not tuned",
+    "the deepest cut is 80 mm, since 90 isn't a multiple of 20",
+    "well    mm",
+    "   1    80",
+  ]
+}
+
 test "a grid with a deepest cut of 0 has no frequency" {
   printed = output_of("51 51 45 3 0 10 3")
   expect printed.lines()[0] == "1 row by 1 column (prime 2, root 1), flat, so not tuned"
   expect printed.lines().last() == "13 mm of timber in all"
+}
+
+test "a grid whose blocks all have length 0 has nothing to saw" {
+  expect output_of("200 150 45 3 0 0 3 7").lines() == [
+    "3 rows by 4 columns (prime 13, root 2), flat, so not tuned",
+    "finished at 195 mm wide and 147 mm high",
+    "",
+    "block lengths in mm",
+    "0 0 0 0",
+    "0 0 0 0",
+    "0 0 0 0",
+    "",
+    "        mm    blocks",
+    "0 mm of timber in all",
+  ]
 }
 
 test "a step above the deepest cut makes a row flat" {
@@ -337,4 +381,11 @@ test "the limit is given for a row that's too long for the package, or for an In
 test "only a number above the limit is too many wells" {
   expect not is_too_many_wells(each("1000000", "100000000", "0000000000000000000000007"))
   expect_usage([each("", "+", "1e30", "-99999999999999999999999"), "90"])
+}
+
+test "of two faults, the usage comes first, then the wells, then the step, and then the space" {
+  expect_usage(words_of(each("100000001 0", "100000001 90 x")))
+  expect_refusal("100000001 90 0", too_many_wells)
+  expect_refusal("0 90 0", too_few_wells)
+  expect_refusal("600 600 0 0 150 20 3 0", zero_step)
 }
