@@ -2,15 +2,9 @@
 # Does what test/careful_caller.sh does, with a program that relies on every module's claims. Run it
 # from the project's top after you change a claim. It can take over a minute.
 set -e
-package=$(pwd)
-folder=$(mktemp -d)
-trap 'rm -rf "$folder"' EXIT
+. test/support/caller.sh
 
-stet new "$folder/caller" tool empty
-cd "$folder/caller"
-stet add "$package" workshop/soundpanel
-
-cat > src/main.stet <<'END'
+release_caller <<'END'
 must only panic explicitly
 
 import workshop/soundpanel { Panel, Step }
@@ -67,5 +61,4 @@ fn main() {
 }
 END
 
-stet release
-out/main
+"$caller"

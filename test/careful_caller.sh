@@ -1,16 +1,9 @@
 #!/bin/sh
-# Releases and runs a separate program that has to prove its guards from the package's claims. It
-# has to add the package as a user would, since the prover treats a dependency differently.
+# Releases and runs a separate program that has to prove its guards from the package's claims.
 set -e
-package=$(pwd)
-folder=$(mktemp -d)
-trap 'rm -rf "$folder"' EXIT
+. test/support/caller.sh
 
-stet new "$folder/caller" tool empty
-cd "$folder/caller"
-stet add "$package" workshop/soundpanel
-
-cat > src/main.stet <<'END'
+release_caller <<'END'
 must only panic explicitly
 
 import workshop/soundpanel { Panel }
@@ -31,8 +24,7 @@ fn main() {
 }
 END
 
-stet release
-out/main > "$folder/printed"
+"$caller" > "$folder/printed"
 printf '%s\n' 45 45 60 0 30 15 75 \
   2,1,3 10,3,1 11,4,0 3,1,3 6,2,2 4,1,3 7,2,2 9,3,1 5,2,2 12,4,0 8,3,1 1,0,4 |
   diff - "$folder/printed"
