@@ -10,22 +10,22 @@ part of modular
 const first_primes: Bases = Bases.new([2, 3, 5, 7, 11, 13, 17, 19, 23, 29, 31, 37])
 
 // The powers 0 to 8 of twelve bases, which all fit in a word, in the groups that they're tried in.
-type Bases { first: [u64; 9], trio: [[u64; 3]; 9], row: [Row; 9] }
+type Bases { first: [u64; 9], trio: [[u64; 3]; 9], vector: [Vector; 9] }
 
 spec fn Bases.has_powers(self) -> Bool {
   every exponent in 0..9 {
     @first[exponent] == Int(@first[1]).power(exponent)
       and (every i in 0..3 { @trio[exponent][i] == Int(@trio[1][i]).power(exponent) })
-      and (every k in 0..lanes { @row[exponent][k] == Int(@row[1][k]).power(exponent) })
+      and (every k in 0..lanes { @vector[exponent][k] == Int(@vector[1][k]).power(exponent) })
   }
 }
 
 fn Bases.new(bases: [u8; 12]) -> Bases {
-  var powers = Bases { first: [0; 9], trio: [[0; 3]; 9], row: [[0; lanes]; 9] }
+  var powers = Bases { first: [0; 9], trio: [[0; 3]; 9], vector: [[0; lanes]; 9] }
   for exponent in 0..9 {
     powers.first[exponent] = u64(bases[0]).pow(exponent)
     for i in 0..3 { powers.trio[exponent][i] = u64(bases[1 + i]).pow(exponent) }
-    for k in 0..lanes { powers.row[exponent][k] = u64(bases[4 + k]).pow(exponent) }
+    for k in 0..lanes { powers.vector[exponent][k] = u64(bases[4 + k]).pow(exponent) }
   }
 
   powers
@@ -44,57 +44,57 @@ inline fn Modulus.passes_for(self, bases: Bases) -> Bool {
   claim result
     == (is_strong_probable_prime(@value, bases.first[1])
       and (every i in 0..3 { is_strong_probable_prime(@value, bases.trio[1][i]) })
-      and (every k in 0..lanes { is_strong_probable_prime(@value, bases.row[1][k]) }))
+      and (every k in 0..lanes { is_strong_probable_prime(@value, bases.vector[1][k]) }))
 
   (exponent, twos) = @odd_part()
 
   // The table has the powers for the exponent's lowest three bits.
-  var bits = exponent >> 3, row_bits = bits
-  var first = @start_first(bases, exponent), row = @start_row(bases, exponent)
-  rows = @for_rows()
+  var bits = exponent >> 3, vector_bits = bits
+  var first = @start_first(bases, exponent), vector = @start_vector(bases, exponent)
+  vector_modulus = @for_vectors()
 
-  // Nearly every composite fails for the first base, so that one is hurried along. A row's step
+  // Nearly every composite fails for the first base, so that one is hurried along. A vector's step
   // takes three times as long, so it gets through a third of its bits meanwhile.
   while bits != 0 {
     invariant first.leads_to(self, bits, bases.first[1], exponent)
-    invariant row.leads_to(self, row_bits, bases.row[1], exponent)
-    invariant 3 * row_bits.bit_width() <= bits.bit_width() + 2 * (exponent >> 3).bit_width()
+    invariant vector.leads_to(self, vector_bits, bases.vector[1], exponent)
+    invariant 3 * vector_bits.bit_width() <= bits.bit_width() + 2 * (exponent >> 3).bit_width()
 
     first.step(self, bits)
-    row.step(rows, row_bits)
+    vector.step(vector_modulus, vector_bits)
     first.step(self, bits >> 2)
     first.step(self, bits >> 4)
     prove (bits >> 6).bit_width() >= bits.bit_width() - 6 by bits
-    prove (row_bits >> 2).bit_width() == max(row_bits.bit_width() - 2, 0) by bits
-    (bits, row_bits) = (bits >> 6, row_bits >> 2)
+    prove (vector_bits >> 2).bit_width() == max(vector_bits.bit_width() - 2, 0) by bits
+    (bits, vector_bits) = (bits >> 6, vector_bits >> 2)
   }
 
   proof round_matches_definition(self, first.result(self), bases.first[1], exponent, twos)
   if not @is_strong(first.result(self), twos) { return false }
 
   // The trio goes down from the highest bit, which takes fewer products. Three bits at a time, it
-  // has as many steps as the row needs for its other two thirds.
+  // has as many steps as the vector needs for its other two thirds.
   forms = @trio_forms(bases)
   steps = (exponent.bit_width() - 1) / 3
   var trio = forms[Int(exponent >> (3 * steps))]
   for step in reverse 0..steps {
-    invariant row.leads_to(self, row_bits, bases.row[1], exponent)
-    invariant row_bits.bit_width() <= 2 * step
+    invariant vector.leads_to(self, vector_bits, bases.vector[1], exponent)
+    invariant vector_bits.bit_width() <= 2 * step
     invariant @are_powers(trio, bases.trio[1], exponent >> (3 * step))
 
-    row.step(rows, row_bits)
-    row_bits >>= 2
+    vector.step(vector_modulus, vector_bits)
+    vector_bits >>= 2
     taken = exponent >> (3 * step)
     prove exponent >> (3 * (step + 1)) == taken / 8 by bits
     proof trio_takes_digit(self, trio, forms[taken % 8], bases.trio[1], taken)
     trio = @trio_step(trio, forms[Int(taken & 7)])
   }
 
-  powers = row.result(rows)
+  powers = vector.result(vector_modulus)
   prove every k in 0..lanes {
-    @passes_within(powers[k], twos) == is_strong_probable_prime(@value, bases.row[1][k])
+    @passes_within(powers[k], twos) == is_strong_probable_prime(@value, bases.vector[1][k])
   } by {
-    round_matches_definition(self, powers[k], bases.row[1][k], exponent, twos)
+    round_matches_definition(self, powers[k], bases.vector[1][k], exponent, twos)
   }
 
   prove every i in 0..3 {
@@ -126,18 +126,18 @@ inline fn Modulus.start_first(self, bases: Bases, exponent: u64) -> Power {
   Power.new(self, @form_of(bases.first[Int(exponent & 7)]), @form_of(bases.first[8]))
 }
 
-inline fn Modulus.start_row(self, bases: Bases, exponent: u64) -> RowPower {
+inline fn Modulus.start_vector(self, bases: Bases, exponent: u64) -> VectorPower {
   proved require bases.has_powers()
-  claim result.leads_to(self, exponent >> 3, bases.row[1], exponent)
+  claim result.leads_to(self, exponent >> 3, bases.vector[1], exponent)
 
-  row = RowPower.new(self, bases.row[Int(exponent & 7)], bases.row[8])
+  vector = VectorPower.new(self, bases.vector[Int(exponent & 7)], bases.vector[8])
   prove every k in 0..lanes {
-    row.outcome(self, k, exponent >> 3) == Int(bases.row[1][k]).power(exponent) % @value
+    vector.outcome(self, k, exponent >> 3) == Int(bases.vector[1][k]).power(exponent) % @value
   } by {
-    table_starts_power(bases.row[1][k], exponent, @value)
+    table_starts_power(bases.vector[1][k], exponent, @value)
   }
 
-  row
+  vector
 }
 
 // Returns the forms of the trio's powers, for each octal digit.
@@ -199,8 +199,8 @@ inline fn Modulus.is_strong(self, power: u64, twos: Int) -> Bool {
   passes
 }
 
-// The same, for every base in a row.
-inline fn Modulus.are_strong(self, powers: Row, twos: Int) -> Bool {
+// The same, for every base in a vector.
+inline fn Modulus.are_strong(self, powers: Vector, twos: Int) -> Bool {
   proved require twos > 0 and every k in 0..lanes { powers[k] < @value }
   claim result == every k in 0..lanes { @passes_within(powers[k], twos) }
 
@@ -219,7 +219,7 @@ inline fn Modulus.are_strong(self, powers: Row, twos: Int) -> Bool {
         and (witnesses[k] == 0) == @passes_within(powers[k], done)
     }
 
-    squares = @for_rows().reduced_square(squares)
+    squares = @for_vectors().reduced_square(squares)
     for k in 0..lanes {
       witnesses[k] = if squares[k] == minus_one { 0 } else { witnesses[k] }
     }

@@ -15,7 +15,7 @@ import ./proofs/remainders {
   divides_remainder, power_by_digit, product_of_remainders, same_factors, same_remainder,
 }
 
-part miller_rabin, power, residues, rows
+part miller_rabin, power, residues, vectors
 part proofs/inverses, proofs/montgomery, proofs/powers, proofs/rounds
 
 // A modulus, with the two constants that let its arithmetic do without division.

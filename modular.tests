@@ -2,32 +2,32 @@
 import random
 import ./tests/plain { top }
 
-fn expect_rows_agree(n: u64, a: Row, b: Row) {
+fn expect_vectors_agree(n: u64, a: Vector, b: Vector) {
   modulus = Modulus.new(n)
-  products = modulus.for_rows().reduced_product(a, b)
-  squares = modulus.for_rows().reduced_square(a)
+  products = modulus.for_vectors().reduced_product(a, b)
+  squares = modulus.for_vectors().reduced_square(a)
   for k in 0..lanes {
     expect products[k] == modulus.reduced_product(a[k], b[k])
     expect squares[k] == modulus.reduced_product(a[k], a[k])
   }
 }
 
-test "rows agree with single products where halves carry" {
+test "vectors agree with single products where halves carry" {
   n: u64 = each(3, 0xffff_ffff, 0x1_0000_0001, 0xffff_ffff_0000_0001, top / 2 + 2, top)
-  a: Row = [0, 1, 0xffff_ffff % n, (1 << 32) % n, (1 << 63) % n, n / 2, n - 2, n - 1]
-  for b in a.list() + [top, top - 0xffff_ffff] { expect_rows_agree(n, a, [b; lanes]) }
+  a: Vector = [0, 1, 0xffff_ffff % n, (1 << 32) % n, (1 << 63) % n, n / 2, n - 2, n - 1]
+  for b in a.list() + [top, top - 0xffff_ffff] { expect_vectors_agree(n, a, [b; lanes]) }
 }
 
-test "rows agree with single products on random words" (seed: u64) {
+test "vectors agree with single products on random words" (seed: u64) {
   var rng = random.new(seed)
   n = (rng.next() >> (if rng.chance(0.5) { 0 } else { rng.below(62) })) | 3
   var a = [u64(0); lanes], b = [u64(0); lanes]
   for k in 0..lanes { (a[k], b[k]) = (rng.next() % n, rng.next()) }
-  expect_rows_agree(n, a, b)
+  expect_vectors_agree(n, a, b)
 }
 
-// This gives the tested claims lists that are long enough to have a row.
-test "a list's squares are right in its rows and after them" (seed: u64) {
+// This gives the tested claims lists that are long enough to have a vector.
+test "a list's squares are right in its vectors and after them" (seed: u64) {
   var rng = random.new(seed)
   modulus = Modulus.new(rng.next() | 3)
   xs = modulus.residues(List.filled_by(lanes + 3, _ => rng.next()))
@@ -36,7 +36,9 @@ test "a list's squares are right in its rows and after them" (seed: u64) {
 
 test "the bases are the first twelve primes" {
   expected = List.filled_by(38, n => u64(n)).filter(plain.is_prime)
-  expect [first_primes.first[1]].list() + first_primes.trio[1].list() + first_primes.row[1].list()
+  expect [first_primes.first[1]].list()
+      + first_primes.trio[1].list()
+      + first_primes.vector[1].list()
     == expected
 }
 

@@ -90,23 +90,23 @@ inline fn Modulus.signed_square(self, x: Signed) -> Signed {
   Signed { low: high -% multiple, sign: 0 -% u64(Int(high < multiple)) }
 }
 
-// A Power for each number in a row.
-type RowPower { square: Row, piles: [Row; 4] }
+// A Power for each number in a vector.
+type VectorPower { square: Vector, piles: [Vector; 4] }
 
-spec fn RowPower.is_reduced(self, modulus: Modulus) -> Bool {
+spec fn VectorPower.is_reduced(self, modulus: Modulus) -> Bool {
   every k in 0..lanes {
     @square[k] < modulus.value and every pile in 0..4 { @piles[pile][k] < modulus.value }
   }
 }
 
-spec fn RowPower.outcome(self, modulus: Modulus, k: Int, bits: u64) -> Int {
+spec fn VectorPower.outcome(self, modulus: Modulus, k: Int, bits: u64) -> Int {
   require 0 <= k < lanes
 
   modulus.outcome(@square[k], @piles[1][k], @piles[2][k], @piles[3][k], bits)
 }
 
 // Starts on factor * base^exponent, for ordinary numbers.
-inline fn RowPower.new(modulus: Modulus, factors: Row, bases: Row) -> RowPower {
+inline fn VectorPower.new(modulus: Modulus, factors: Vector, bases: Vector) -> VectorPower {
   spec n = modulus.value
   claim result.is_reduced(modulus)
   claim every k in 0..lanes {
@@ -123,15 +123,15 @@ inline fn RowPower.new(modulus: Modulus, factors: Row, bases: Row) -> RowPower {
     meaning_of_conversion(modulus, factors[k])
   }
 
-  (rows, radix_squared) = (modulus.for_rows(), [modulus.radix_squared; lanes])
+  (vector_modulus, radix_squared) = (modulus.for_vectors(), [modulus.radix_squared; lanes])
   ones = [modulus.form_of(1); lanes]
-  RowPower {
-    square: rows.reduced_product(radix_squared, bases),
-    piles: [ones, rows.reduced_product(radix_squared, factors), ones, ones],
+  VectorPower {
+    square: vector_modulus.reduced_product(radix_squared, bases),
+    piles: [ones, vector_modulus.reduced_product(radix_squared, factors), ones, ones],
   }
 }
 
-inline fn RowPower.step(edit self, modulus: RowModulus, bits: u64) {
+inline fn VectorPower.step(edit self, modulus: VectorModulus, bits: u64) {
   proved require @is_reduced(modulus.single)
   claim @is_reduced(modulus.single)
   claim every k in 0..lanes {
@@ -147,7 +147,7 @@ inline fn RowPower.step(edit self, modulus: RowModulus, bits: u64) {
   @piles[pile] = modulus.reduced_product(@piles[pile], forms)
 }
 
-inline fn RowPower.result(self, modulus: RowModulus) -> Row {
+inline fn VectorPower.result(self, modulus: VectorModulus) -> Vector {
   proved require @is_reduced(modulus.single)
   claim every k in 0..lanes {
     result[k] < modulus.single.value

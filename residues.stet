@@ -47,9 +47,9 @@ pub simd fn Residues.times(self, other: Residues) -> Residues {
 
   var forms = List<u64>()
   forms.reserve(@size())
-  rows = @modulus.for_rows()
+  vector_modulus = @modulus.for_vectors()
   for at in 0..@size().round_down(lanes) by lanes {
-    forms.extend(rows.reduced_product(row_at(@forms, at), row_at(other.forms, at)))
+    forms.extend(vector_modulus.reduced_product(vector_at(@forms, at), vector_at(other.forms, at)))
   }
 
   for i in forms.size..@size() {
@@ -70,22 +70,22 @@ inline fn Modulus.reduced_multiples(self, factor: u64, numbers: [u64]) -> List<u
 
   var products = List<u64>()
   products.reserve(numbers.size)
-  (rows, factors) = (@for_rows(), [factor; lanes])
+  (vector_modulus, factors) = (@for_vectors(), [factor; lanes])
   for at in 0..numbers.size.round_down(lanes) by lanes {
     invariant every i in 0..at { products[i] == @product(factor, numbers[i]) }
 
-    products.extend(rows.reduced_product(factors, row_at(numbers, at)))
+    products.extend(vector_modulus.reduced_product(factors, vector_at(numbers, at)))
   }
 
   for n in numbers[products.size..] { products.push(@reduced_product(factor, n)) }
   products
 }
 
-inline fn row_at(words: [u64], at: Int) -> Row {
+inline fn vector_at(words: [u64], at: Int) -> Vector {
   require 0 <= at <= words.size - lanes
   claim every k in 0..lanes { result[k] == words[at + k] }
 
-  var row = [u64(0); lanes]
-  for k in 0..lanes { row[k] = words[at + k] }
-  row
+  var vector = [u64(0); lanes]
+  for k in 0..lanes { vector[k] = words[at + k] }
+  vector
 }

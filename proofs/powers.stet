@@ -1,4 +1,4 @@
-// Why Yao's method gives a power. A Power and each lane of a RowPower share these lemmas.
+// Why Yao's method gives a power. A Power and each lane of a VectorPower share these lemmas.
 
 part of modular
 

@@ -16,7 +16,13 @@ spec fn Power.leads_to(self, modulus: Modulus, bits: u64, base: Int, exponent: I
   @is_reduced(modulus) and @outcome(modulus, bits) == base.power(exponent) % modulus.value
 }
 
-spec fn RowPower.leads_to(self, modulus: Modulus, bits: u64, bases: Row, exponent: Int) -> Bool {
+spec fn VectorPower.leads_to(
+  self,
+  modulus: Modulus,
+  bits: u64,
+  bases: Vector,
+  exponent: Int,
+) -> Bool {
   @is_reduced(modulus) and every k in 0..lanes {
     @outcome(modulus, k, bits) == Int(bases[k]).power(exponent) % modulus.value
   }

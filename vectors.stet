@@ -1,23 +1,24 @@
 // Montgomery's reduction on eight numbers at once, for a `simd fn` to call.
 //
 // Vectors multiply only 32 bits by 32, so each word is taken in halves. The loops are split, and
-// the constants repeated in rows, where the compiler would otherwise use slower multiplications.
+// the constants repeated in each lane, where the compiler would otherwise use slower
+// multiplications.
 
 part of modular
 
 const lanes = 8
 
-type Row = [u64; lanes]
+type Vector = [u64; lanes]
 
-type RowModulus { value: Row, word_inverse: Row, single: ProofOnly<Modulus> }
+type VectorModulus { value: Vector, word_inverse: Vector, single: ProofOnly<Modulus> }
   claim every k in 0..lanes {
     @value[k] == @single.value and @word_inverse[k] == @single.word_inverse
   }
 
-inline fn Modulus.for_rows(self) -> RowModulus {
+inline fn Modulus.for_vectors(self) -> VectorModulus {
   claim result.single == self
 
-  RowModulus {
+  VectorModulus {
     value: [@value; lanes],
     word_inverse: [@word_inverse; lanes],
     single: proof_only(self),
@@ -25,9 +26,9 @@ inline fn Modulus.for_rows(self) -> RowModulus {
 }
 
 // 128-bit numbers. Only the low halves of `low` and `middle` count, as bits 0 to 31 and 32 to 63.
-type WideRow { low: Row = [0; lanes], middle: Row = [0; lanes], high: Row = [0; lanes] }
+type WideVector { low: Vector = [0; lanes], middle: Vector = [0; lanes], high: Vector = [0; lanes] }
 
-spec fn WideRow.number(self, k: Int) -> Int {
+spec fn WideVector.number(self, k: Int) -> Int {
   require 0 <= k < lanes
 
   low_half(@low[k]) + low_half(@middle[k]) * (1 << 32) + @high[k] * radix()
@@ -41,12 +42,12 @@ inline fn half_product(a: u64, b: u64) -> u64 {
 }
 
 // Gives Modulus.reduced_product of each pair.
-inline fn RowModulus.reduced_product(self, a: Row, b: Row) -> Row {
+inline fn VectorModulus.reduced_product(self, a: Vector, b: Vector) -> Vector {
   claim every k in 0..lanes {
     if a[k] < @single.value { result[k] == @single.product(a[k], b[k]) }
   }
 
-  var product = WideRow {}, cross = [u64(0); lanes]
+  var product = WideVector {}, cross = [u64(0); lanes]
   for k in 0..lanes {
     invariant every i in 0..k {
       product.low[i] == half_product(a[i], b[i])
@@ -70,12 +71,12 @@ inline fn RowModulus.reduced_product(self, a: Row, b: Row) -> Row {
 }
 
 // A square's two cross products are the same, which saves a multiplication.
-inline fn RowModulus.reduced_square(self, a: Row) -> Row {
+inline fn VectorModulus.reduced_square(self, a: Vector) -> Vector {
   claim every k in 0..lanes {
     if a[k] < @single.value { result[k] == @single.product(a[k], a[k]) }
   }
 
-  var square = WideRow {}
+  var square = WideVector {}
   for k in 0..lanes {
     invariant every i in 0..k { square.number(i) == a[i] * a[i] }
 
@@ -89,7 +90,7 @@ inline fn RowModulus.reduced_square(self, a: Row) -> Row {
   @reduced(square)
 }
 
-inline fn RowModulus.reduced(self, wide: WideRow) -> Row {
+inline fn VectorModulus.reduced(self, wide: WideVector) -> Vector {
   claim every k in 0..lanes {
     if wide.high[k] < @single.value { result[k] == @single.meaning(wide.number(k)) }
   }
