@@ -84,8 +84,8 @@ pub simd fn Panel.depths(self) -> List<u64> {
   claim every well, depth in result { depth == Int(@root).power(well + 1) % @prime }
   claim has_each_residue_once(result, @prime)
 
-  depths = if @suits_rows() {
-    @map_in_rows(u64(0), depth => u64(depth))
+  depths = if @suits_vectors() {
+    @map_in_vectors(u64(0), depth => u64(depth))
   } else {
     @map_singly(depth => depth)
   }
@@ -101,8 +101,8 @@ internal fn root_is_not_primitive(_panel: Panel) -> never {
   panic("the root isn't primitive")
 }
 
-// Rows need an even number of wells, and hold 32-bit numbers.
-inline fn Panel.suits_rows(self) -> Bool { 2 < @prime <= max_denominator }
+// Vectors need an even number of wells, and hold 32-bit numbers.
+inline fn Panel.suits_vectors(self) -> Bool { 2 < @prime <= max_denominator }
 
 // Returns what `convert` makes of each well's depth, for a panel of any size.
 inline fn Panel.map_singly<T: Plain>(self, convert: fn(u64) -> T) -> List<T> {
@@ -135,25 +135,25 @@ inline fn Panel.map_singly<T: Plain>(self, convert: fn(u64) -> T) -> List<T> {
   wells
 }
 
-// This many powers are worked out side by side, each from the one a whole row before it.
-const row_size = 32
+// This many powers are worked out side by side, each from the one a whole vector before it.
+const lanes = 32
 
-type Row = [u32; row_size]
+type DepthVector = [u32; lanes]
 
 // Does what map_singly does, in vectors.
-inline fn Panel.map_in_rows<T: Plain>(self, blank: T, convert: fn(u32) -> T) -> List<T> {
-  require @suits_rows()
+inline fn Panel.map_in_vectors<T: Plain>(self, blank: T, convert: fn(u32) -> T) -> List<T> {
+  require @suits_vectors()
   claim result.size == @prime - 1 and is_primitive_root(@root, @prime)
   claim every well in 0..result.size { identical(result[well], convert(u32(@depth(well)))) }
 
   // Halfway along, a primitive root's power is -1. So the second half is the first, negated.
   (prime, half) = (u32(@prime), @well_count() / 2)
   var wells = List.filled(@well_count(), blank)
-  var row = @first_powers(half), ones = [u32(0); row_size], at = 0
-  step = Fraction.new(row[row_size - 1], prime)
-  while at + row_size < half {
+  var vector = @first_powers(half), ones = [u32(0); lanes], at = 0
+  stride = Fraction.new(vector[lanes - 1], prime)
+  while at + lanes < half {
     invariant 0 <= at < half and wells.size == 2 * half
-    invariant every k in 0..min(half, row_size) { row[k] == @depth(at + k) }
+    invariant every k in 0..min(half, lanes) { vector[k] == @depth(at + k) }
 
     // Both halves are filled in side by side.
     invariant every well in 0..at {
@@ -163,14 +163,14 @@ inline fn Panel.map_in_rows<T: Plain>(self, blank: T, convert: fn(u32) -> T) -> 
 
     invariant is_clear(ones) == @has_no_one(at)
 
-    for k in 0..row_size { wells[at + k] = convert(row[k]) }
-    for k in 0..row_size { wells[half + at + k] = convert(prime -% row[k]) }
-    ones = flag_ones(ones, row)
-    row = @next_row(row, step, proof_only(at))
-    at += row_size
+    for k in 0..lanes { wells[at + k] = convert(vector[k]) }
+    for k in 0..lanes { wells[half + at + k] = convert(prime -% vector[k]) }
+    ones = flag_ones(ones, vector)
+    vector = @next_vector(vector, stride, proof_only(at))
+    at += lanes
   }
 
-  last_row = row
+  last_vector = vector
   var has_one = ones.any(flag => flag != 0)
   for k in 0..half - at {
     invariant has_one == not @has_no_one(at + k) and wells.size == 2 * half
@@ -179,61 +179,67 @@ inline fn Panel.map_in_rows<T: Plain>(self, blank: T, convert: fn(u32) -> T) -> 
         and identical(wells[half + well], convert(prime -% u32(@depth(well))))
     }
 
-    (wells[at + k], wells[half + at + k]) = (convert(last_row[k]), convert(prime -% last_row[k]))
-    has_one |= last_row[k] == 1
+    (wells[at + k], wells[half + at + k]) =
+      (convert(last_vector[k]), convert(prime -% last_vector[k]))
+    has_one |= last_vector[k] == 1
   }
 
   // If powers reach -1 halfway, their period divides the number of wells. If they haven't been 1
   // by then, it's no smaller, so they can't have repeated, or have been 0.
   proof half_decides(self)
-  if has_one or last_row[half - at - 1] != prime - 1 { root_is_not_primitive(self) }
+  if has_one or last_vector[half - at - 1] != prime - 1 { root_is_not_primitive(self) }
 
   prove every well in half..2 * half { identical(wells[well], convert(u32(@depth(well)))) }
 
   wells
 }
 
-// Moves each depth in a row on by a row's worth of wells.
-inline fn Panel.next_row(self, row: Row, step: Fraction, at: ProofOnly<Int>) -> Row {
-  proved require at >= 0 and every k in 0..row_size { row[k] == @depth(at + k) }
-  proved require step.numerator == @depth(row_size - 1) and step.denominator == @prime
-  claim every k in 0..row_size { result[k] == @depth(at + row_size + k) }
+// Moves each depth in a vector on by `lanes` wells. The stride is the root to that power.
+inline fn Panel.next_vector(
+  self,
+  vector: DepthVector,
+  stride: Fraction,
+  at: ProofOnly<Int>,
+) -> DepthVector {
+  proved require at >= 0 and every k in 0..lanes { vector[k] == @depth(at + k) }
+  proved require stride.numerator == @depth(lanes - 1) and stride.denominator == @prime
+  claim every k in 0..lanes { result[k] == @depth(at + lanes + k) }
 
-  var next = row
-  for k in 0..row_size {
-    proof powers_multiply(@root, at + k + 1, row_size, @prime)
-    next[k] = step.remainder(row[k])
+  var next = vector
+  for k in 0..lanes {
+    proof powers_multiply(@root, at + k + 1, lanes, @prime)
+    next[k] = stride.remainder(vector[k])
   }
 
   next
 }
 
-// Raises the flag in each place where the row has a 1.
-inline fn flag_ones(flags: Row, row: Row) -> Row {
-  claim every k in 0..row_size { (result[k] == 0) == (flags[k] == 0 and row[k] != 1) }
+// Raises the flag in each place where the vector has a 1.
+inline fn flag_ones(flags: DepthVector, vector: DepthVector) -> DepthVector {
+  claim every k in 0..lanes { (result[k] == 0) == (flags[k] == 0 and vector[k] != 1) }
 
   var raised = flags
-  for k in 0..row_size {
-    raised[k] = if row[k] == 1 { 1 } else { flags[k] }
+  for k in 0..lanes {
+    raised[k] = if vector[k] == 1 { 1 } else { flags[k] }
   }
 
   raised
 }
 
-// Returns the first wells' depths, until the row is full or has `count` of them.
-inline fn Panel.first_powers(self, count: Size) -> Row {
-  require @suits_rows()
-  claim every k in 0..row_size { result[k] < @prime }
-  claim every k in 0..min(count, row_size) { result[k] == @depth(k) }
+// Returns the first wells' depths, until the vector is full or has `count` of them.
+inline fn Panel.first_powers(self, count: Size) -> DepthVector {
+  require @suits_vectors()
+  claim every k in 0..lanes { result[k] < @prime }
+  claim every k in 0..min(count, lanes) { result[k] == @depth(k) }
 
   proof first_power(@root, @prime)
-  var row = [u32(@root); row_size]
-  for k in 1..min(count, row_size) {
+  var vector = [u32(@root); lanes]
+  for k in 1..min(count, lanes) {
     proof powers_multiply(@root, k / 2 + 1, (k - 1) / 2 + 1, @prime)
-    row[k] = u32(u64(row[k / 2]) * row[(k - 1) / 2] % @prime)
+    vector[k] = u32(u64(vector[k / 2]) * vector[(k - 1) / 2] % @prime)
   }
 
-  row
+  vector
 }
 
 // A length that every cut is a multiple of, in the same unit as the cuts.
@@ -283,12 +289,12 @@ pub simd fn Panel.cut_depths(self, deepest: u32, step: Step = unit_step) -> List
   }
 
   wells = @well_count()
-  if step.length > 1 or not @suits_rows() {
+  if step.length > 1 or not @suits_vectors() {
     return @map_singly(depth => scaled(depth, wells, deepest, step))
   }
 
   scale = Scale.new(deepest, u32(wells))
-  @map_in_rows(u32(0), depth => scale.cut(depth))
+  @map_in_vectors(u32(0), depth => scale.cut(depth))
 }
 
 // The deepest cut over the number of wells, as a whole number and a fraction.

@@ -145,7 +145,7 @@ test "cuts in any step agree with the plain version" (extra_wells: u8, deepest: 
 }
 
 // The hardest cuts are at a half, or as little short of one as a cut can be.
-test "rows round cuts as the plain version does, right up to their limit" (
+test "vectors round cuts as the plain version does, right up to their limit" (
   seed: u64,
   deepest: u32,
 ) {
@@ -178,8 +178,8 @@ test "a root that isn't primitive panics, and doesn't give a wrong panel" {
   expect tasks.isolated(() => panel.map_singly(depth => depth)) fails tasks.StopReport { .. }
 }
 
-// A panel that's too large for rows takes 8 GB, so this sends small ones the same way.
-test "going a well at a time gives the same depths as rows do" {
+// A panel that's too large for vectors takes 8 GB, so this sends small ones the same way.
+test "going a well at a time gives the same depths as vectors do" {
   panel = Panel.near(each(1..100))
   expect panel.map_singly(depth => depth) == panel.depths()
 }

@@ -3,8 +3,8 @@
 
 part of soundpanel
 
-spec fn is_clear(flags: Row) -> Bool {
-  every k in 0..row_size { flags[k] == 0 }
+spec fn is_clear(flags: DepthVector) -> Bool {
+  every k in 0..lanes { flags[k] == 0 }
 }
 
 // Whether none of the first `count` wells has a depth of 1.
