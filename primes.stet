@@ -10,7 +10,7 @@ import ./modular { Modulus, equal_values_are_equal_residues }
 import ./proofs/divisors { least_factor_is_prime }
 import ./proofs/fermat { prime_passes_twelve_rounds }
 import ./proofs/gauss { prime_has_a_root }
-import ./proofs/roots { factors_divide_product, root_is_not_primitive, root_is_primitive }
+import ./proofs/roots { factors_divide_product, early_repeat_rules_out_root, root_is_primitive }
 import ./small_primes { has_small_odd_factor, is_small_odd_prime, largest_small_prime }
 import ./trial_division { least_factor, missed_a_factor, turns_are_exact }
 
@@ -130,7 +130,7 @@ pub fn primitive_root(prime: u64) -> u64 fails NotPrime {
   modulus = Modulus.new(prime) catch _ { panic("a prime above 2 is odd") }
   factors = prime_factors(prime - 1)
   proof factors_divide_product(factors)
-  proof root_is_not_primitive(1, prime, prime - 1)
+  proof early_repeat_rules_out_root(1, prime, prime - 1)
   for candidate in 2..prime {
     // The candidates go in order, so the first that passes is the least.
     invariant every smaller in 1..candidate { not is_primitive_root(smaller, prime) }

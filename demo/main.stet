@@ -1,4 +1,4 @@
-// Prints a cutting list for a panel, given a rough number of wells and the deepest cut in
+// Prints the cuts for a row panel, given a rough number of wells and the deepest cut in
 // millimeters. The bar beside each well shows the panel from the side, unless it's flat.
 //
 // Given a space on the wall and the sizes to build with, it prints the plans for a grid instead.
@@ -20,7 +20,7 @@ TooManyWells is Shown {
   }
 }
 
-fn print_cutting_list(panel: Panel, deepest_mm: u32, step: Step) {
+fn print_row_cuts(panel: Panel, deepest_mm: u32, step: Step) {
   cuts = panel.cut_depths(deepest_mm, step)
   is_flat = cuts.all(cut => cut == cuts[0])
   print_heading(panel.well_count().with_noun("well", "wells"), panel, is_flat, deepest_mm, step)
@@ -46,7 +46,7 @@ fn print_grid_plans(lengths: [u32; 7], step: Step) {
   print_heading(shape, grid.panel, is_flat, deepest, step)
   Console.print("finished at {fit.width} mm wide and {fit.height} mm high")
   print_map(blocks)
-  print_batches(grid.cutting_list(deepest, shortest, kerf, step))
+  print_cutting_list(grid.cutting_list(deepest, shortest, kerf, step))
 }
 
 fn print_heading(size: Str, panel: Panel, is_flat: Bool, deepest_mm: u32, step: Step) {
@@ -76,7 +76,7 @@ fn print_map(blocks: [List<u64>]) {
 }
 
 // The columns have room for the longest block and the largest count.
-fn print_batches(list: CuttingList) {
+fn print_cutting_list(list: CuttingList) {
   Console.print("\n        mm    blocks")
   for batch in list.batches {
     Console.print("{"{batch.length}".pad_start(10)} {"{batch.count}".pad_start(9)}")
@@ -123,6 +123,6 @@ fn main() -> u8 {
   if is_too_many_wells(wells_arg) { fail TooManyWells {} }
   wells = wells_arg.to_int() else return usage()
 
-  print_cutting_list(Panel.near(wells), deepest_mm, Step.new(step_mm))
+  print_row_cuts(Panel.near(wells), deepest_mm, Step.new(step_mm))
   0
 }

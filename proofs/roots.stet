@@ -81,7 +81,7 @@ pub proof fn root_is_primitive(root: Int, p: Int, factors: [u64]) {
   }
 }
 
-pub proof fn root_is_not_primitive(root: Int, p: Int, factor: Int) {
+pub proof fn early_repeat_rules_out_root(root: Int, p: Int, factor: Int) {
   require p > 1, factor > 1, (p - 1) % factor == 0, root.power((p - 1) / factor) % p == 1
   claim not is_primitive_root(root, p)
 }
