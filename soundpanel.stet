@@ -18,8 +18,8 @@ import ./primes
 import ./proofs/orbits { first_power, power_modulo, powers_multiply }
 import ./trial_division { missed_a_factor }
 
-part wells
-part proofs/wells
+part rounding, scaling, steps, wells
+part proofs/scaling, proofs/wells
 
 // A panel has one well for each nonzero residue of its prime.
 pub type Panel { pub readonly prime: u64, pub readonly root: u64 }
@@ -95,31 +95,6 @@ pub simd fn Panel.depths(self) -> List<u64> {
   depths
 }
 
-// A length that every cut is a multiple of, in the same unit as the cuts.
-pub type Step { pub readonly length: u32 } where length > 0
-
-pub Step is Equal
-
-// This is the step wherever none is given.
-pub const unit_step: Step = Step { length: 1 }
-
-pub data ZeroStep {}
-
-ZeroStep is Shown {
-  fn text(self) -> Text {
-    "a step can't be 0, since every cut has to be a multiple of it"
-  }
-}
-
-pub fn Step.new(length: u32) -> Step fails ZeroStep {
-  claim never panics
-  claim succeeds == (length > 0)
-  claim if succeeds { result.length == length }
-
-  if length == 0 { fail ZeroStep {} }
-  Step { length }
-}
-
 // Returns how deep to cut each well, so that the deepest is `deepest` and the rest are in
 // proportion. The unit is yours, such as millimeters or 32nds of an inch. Each depth is rounded to
 // the nearest multiple of the step, with halves going up, so a coarse step can make wells equal or
@@ -148,96 +123,6 @@ pub simd fn Panel.cut_depths(self, deepest: u32, step: Step = unit_step) -> List
 
   scale = Scale.new(deepest, u32(wells))
   @map_in_vectors(u32(0), depth => scale.cut(depth))
-}
-
-// The deepest cut over the number of wells, as a whole number and a fraction.
-type Scale { whole: u32, fraction: Fraction }
-
-spec fn Scale.deepest(self) -> Int { @whole * @fraction.denominator + @fraction.numerator }
-
-inline fn Scale.new(deepest: u32, wells: u32) -> Scale {
-  require 0 < wells <= max_denominator
-  claim result.fraction.denominator == wells and result.deepest() == deepest
-
-  Scale { whole: deepest / wells, fraction: Fraction.new(deepest % wells, wells) }
-}
-
-// Does what `scaled` does for a step of 1, in a way that suits vectors.
-inline fn Scale.cut(self, depth: u32) -> u32 {
-  spec wells = @fraction.denominator
-  claim if depth <= wells and @deepest() <= u32.max_value() {
-    result == nearest(depth * @deepest(), wells)
-  }
-
-  proof if depth <= wells {
-    whole_part_is_exact(depth, wells, @whole, @fraction.numerator)
-    nearest_is_within_half(depth, wells, @deepest())
-  }
-
-  depth *% @whole +% @fraction.nearest(depth)
-}
-
-// Returns depth * deepest / wells, to the nearest multiple of the step that isn't above `deepest`.
-internal inline fn scaled(depth: u64, wells: Size, deepest: u32, step: Step = unit_step) -> u32 {
-  require depth <= wells, wells > 0
-  claim result <= deepest and result % step.length == 0
-  claim result == stepped_cut(depth, wells, deepest, step)
-  claim if step.length == 1 { is_within_half(result, depth * deepest, wells) }
-  claim if step.length == 1 { result == nearest(depth * deepest, wells) }
-
-  // This is only for speed. It takes a third off a cutting list that has no step.
-  if step.length == 1 {
-    return u32((2 * i128(depth) * deepest + wells) / (2 * wells))
-  }
-
-  divisor = i128(wells) * step.length
-  cut = (2 * i128(depth) * deepest + divisor) / (2 * divisor) * step.length
-  u32(if cut > deepest { cut - step.length } else { cut })
-}
-
-// The cut for a well of this depth before scaling. It's the nearest number of steps, or else as
-// many as there's room for.
-pub spec fn stepped_cut(depth: Int, wells: Int, deepest: u32, step: Step) -> Int {
-  require wells > 0
-
-  min(nearest(depth * deepest, wells * step.length), deepest / step.length) * step.length
-}
-
-// What `stepped_cut` means to a carpenter. Distances are multiplied by `wells`, to keep them whole.
-pub proof fn stepped_cut_is_the_best_allowed(
-  depth: Int,
-  wells: Int,
-  deepest: u32,
-  step: Step,
-  steps: Int,
-) {
-  require 0 <= depth <= wells, wells > 0
-
-  spec (cut, other) = (stepped_cut(depth, wells, deepest, step), steps * step.length)
-  spec (miss, others_miss) =
-    ((cut * wells - depth * deepest).abs(), (other * wells - depth * deepest).abs())
-
-  claim 0 <= cut <= deepest and cut % step.length == 0
-
-  // No other multiple that's allowed is nearer, or as near and deeper.
-  claim if other <= deepest { miss < others_miss or (miss == others_miss and cut >= other) }
-
-  // It's within half a step unless the next multiple is too deep, and always within a whole one.
-  claim 2 * miss <= step.length * wells
-    or (cut + step.length > deepest and deepest % step.length != 0)
-  claim miss < step.length * wells
-}
-
-// The whole number that's nearest to numerator / denominator, with halves going up.
-pub spec fn nearest(numerator: Int, denominator: Int) -> Int {
-  require denominator > 0
-
-  (2 * numerator + denominator) / (2 * denominator)
-}
-
-// Whether n is no more than a half away from numerator / denominator.
-pub spec fn is_within_half(n: Int, numerator: Int, denominator: Int) -> Bool {
-  -denominator <= 2 * (n * denominator - numerator) <= denominator
 }
 
 const speed_of_sound = 343_000.0  // In millimeters a second, in air at 20 °C.

@@ -1,5 +1,4 @@
-// Why the first half of a panel's wells is enough to check its root and to give the second half,
-// and why cuts are rounded as they should be.
+// Why the first half of a panel's wells is enough to check its root and to give the second half.
 
 part of soundpanel
 
@@ -33,19 +32,4 @@ proof fn half_decides(panel: Panel) {
       orbits.second_half_is_negated(root, well - half + 1, prime)
     }
   }
-}
-
-proof fn nearest_is_within_half(depth: Int, wells: Int, deepest: Int) {
-  require 0 <= depth <= wells, wells > 0, deepest >= 0
-
-  spec cut = nearest(depth * deepest, wells)
-  claim 0 <= cut <= deepest and is_within_half(cut, depth * deepest, wells)
-}
-
-// Only the fraction's part of a cut needs rounding.
-proof fn whole_part_is_exact(depth: Int, wells: Int, whole: Int, numerator: Int) {
-  require depth >= 0, wells > 0, whole >= 0, numerator >= 0
-
-  spec part = depth * numerator + wells / 2
-  claim nearest(depth * (whole * wells + numerator), wells) == depth * whole + part / wells
 }
