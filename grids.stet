@@ -184,12 +184,6 @@ pub fn Grid.cut_depths(self, deepest: u32, step: Step = unit_step) -> List<List<
     result[k % @rows][k % @columns] == stepped_cut(@panel.depth(k), @rows * @columns, deepest, step)
   }
 
-  claim if step.length == 1 {
-    every k in 0..@rows * @columns {
-      result[k % @rows][k % @columns] == nearest(@panel.depth(k) * deepest, @rows * @columns)
-    }
-  }
-
   @fold(@panel.cut_depths(deepest, step), u32(0), cut => cut)
 }
 

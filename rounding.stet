@@ -4,10 +4,14 @@
 
 part of soundpanel
 
-// The cut for a well of this depth before scaling. It's the nearest number of steps, or else as
-// many as there's room for.
+// The rule for every cut, given the well's depth before scaling. It's the nearest number of steps,
+// or else as many as there's room for.
 pub spec fn stepped_cut(depth: Int, wells: Int, deepest: u32, step: Step) -> Int {
   require wells > 0
+
+  // It follows that with no step, a cut is just the nearest whole number. This is a claim and not a
+  // lemma so that callers' proofs know it without asking.
+  claim if step.length == 1 and 0 <= depth <= wells { result == nearest(depth * deepest, wells) }
 
   min(nearest(depth * deepest, wells * step.length), deepest / step.length) * step.length
 }
@@ -40,6 +44,7 @@ pub proof fn stepped_cut_is_the_best_allowed(
 // The whole number that's nearest to numerator / denominator, with halves going up.
 pub spec fn nearest(numerator: Int, denominator: Int) -> Int {
   require denominator > 0
+  claim if numerator >= 0 { is_within_half(result, numerator, denominator) }
 
   (2 * numerator + denominator) / (2 * denominator)
 }

@@ -4,12 +4,10 @@
 part of soundpanel
 
 // Returns depth * deepest / wells, to the nearest multiple of the step that isn't above `deepest`.
-internal inline fn scaled(depth: u64, wells: Size, deepest: u32, step: Step = unit_step) -> u32 {
+internal inline fn scaled(depth: u64, wells: Size, deepest: u32, step: Step) -> u32 {
   require depth <= wells, wells > 0
   claim result <= deepest and result % step.length == 0
   claim result == stepped_cut(depth, wells, deepest, step)
-  claim if step.length == 1 { is_within_half(result, depth * deepest, wells) }
-  claim if step.length == 1 { result == nearest(depth * deepest, wells) }
 
   // This is only for speed. It takes a third off a cutting list that has no step.
   if step.length == 1 {

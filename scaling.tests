@@ -27,8 +27,8 @@ fn extended_gcd(a: Int, b: Int) -> (Int, Int) {
 
 test "scaling doesn't overflow for the largest panel and the deepest cut" {
   wells = Size.max_items()
-  expect scaled(u64(wells), wells, 0xffff_ffff) == 0xffff_ffff
-  expect scaled(u64(wells / 2), wells, 0xffff_ffff) == 0x8000_0000
+  expect scaled(u64(wells), wells, 0xffff_ffff, unit_step) == 0xffff_ffff
+  expect scaled(u64(wells / 2), wells, 0xffff_ffff, unit_step) == 0x8000_0000
 
   longest = Step.new(0xffff_ffff)
   expect scaled(u64(wells / 2), wells, 0xffff_ffff, longest) == 0xffff_ffff

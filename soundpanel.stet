@@ -108,14 +108,6 @@ pub simd fn Panel.cut_depths(self, deepest: u32, step: Step = unit_step) -> List
     cut == stepped_cut(@depth(well), @well_count(), deepest, step)
   }
 
-  claim if step.length == 1 {
-    every well, cut in result { is_within_half(cut, @depth(well) * deepest, @well_count()) }
-  }
-
-  claim if step.length == 1 {
-    every well, cut in result { cut == nearest(@depth(well) * deepest, @well_count()) }
-  }
-
   wells = @well_count()
   if step.length > 1 or not @suits_vectors() {
     return @map_singly(depth => scaled(depth, wells, deepest, step))
