@@ -16,6 +16,7 @@ import ./shapes { Shape, largest_shape, max_edge, max_exact_edge, max_found_edge
 import ./soundpanel { Panel, Step, nearest, root_is_not_primitive, scaled, stepped_cut, unit_step }
 import ./trial_division { missed_a_factor }
 
+part block_specs
 part proofs/blocks
 
 // A grid has the wells of its row panel. Its numbers of rows and columns share no factor above 1.
@@ -229,32 +230,6 @@ pub fn Grid.design_frequency(self, deepest_mm: F64) -> F64 {
   @panel.design_frequency(deepest_mm)
 }
 
-// The length of the block for a well of this depth before scaling.
-pub spec fn Grid.stepped_block(self, depth: Int, deepest: u32, shortest: u32, step: Step) -> u64 {
-  require 0 <= depth <= @rows * @columns
-  claim shortest <= result <= shortest + deepest
-
-  u64(shortest + deepest - stepped_cut(depth, @rows * @columns, deepest, step))
-}
-
-// The blocks for the depths from 1 to `count`.
-pub spec fn Grid.stepped_blocks_by_depth(
-  self,
-  count: Int,
-  deepest: u32,
-  shortest: u32,
-  step: Step,
-) -> [u64] {
-  require 0 <= count <= @rows * @columns
-  decreases count
-  claim result.size == count
-  claim every i in 0..count { result[i] == @stepped_block(i + 1, deepest, shortest, step) }
-
-  if count == 0 { return [] }
-  @stepped_blocks_by_depth(count - 1, deepest, shortest, step)
-    + [@stepped_block(count, deepest, shortest, step)]
-}
-
 // Returns the length of the upright block to glue in each well's place, row by row. That's
 // `shortest` plus `deepest`, less the well's cut, so the deepest well has the shortest block.
 pub fn Grid.blocks(self, deepest: u32, shortest: u32, step: Step = unit_step) -> List<List<u64>> {
@@ -291,20 +266,6 @@ pub data Batch { length: u64, count: Int }
 
 // The timber is the blocks' lengths, plus one kerf for each block.
 pub data CuttingList { batches: List<Batch>, timber: u64 }
-
-// Whether it lists exactly these blocks, apart from those of length 0, and the timber for them.
-pub spec fn CuttingList.is_for(self, blocks: [u64], kerf: u32) -> Bool {
-  (every i in 0..@batches.size {
-    every j in 0..i { @batches[j].length > @batches[i].length }
-  })
-    and (every batch in @batches {
-      batch.length > 0 and batch.count > 0 and batch.count == blocks.count_of(batch.length)
-    })
-    and (every length in blocks {
-      length == 0 or any batch in @batches { batch.length == length }
-    })
-    and @timber == blocks.sum(length => if length == 0 { 0 } else { length + kerf })
-}
 
 // Lists each length in `blocks(deepest, shortest, step)` once, longest first, and leaves off a
 // length of 0. The kerf is the width of the saw's cut.
@@ -348,38 +309,4 @@ pub fn Grid.cutting_list(
   }
 
   CuttingList { batches, timber }
-}
-
-// The list is made without the map, so this is what ties the two together.
-pub proof fn stepped_list_has_the_blocks_on_the_map(
-  grid: Grid,
-  deepest: u32,
-  shortest: u32,
-  kerf: u32,
-  step: Step,
-) {
-  spec list = grid.cutting_list(deepest, shortest, kerf, step)
-  claim if grid.blocks(deepest, shortest, step) returns map { list.is_for(cells(map), kerf) }
-}
-
-// These three are for callers' proofs about calls with no step. A spec can't have a default.
-pub spec fn Grid.block(self, depth: Int, deepest: u32, shortest: u32) -> u64 {
-  require 0 <= depth <= @rows * @columns
-  claim shortest <= result <= shortest + deepest
-  claim result == shortest + deepest - nearest(depth * deepest, @rows * @columns)
-
-  @stepped_block(depth, deepest, shortest, unit_step)
-}
-
-pub spec fn Grid.blocks_by_depth(self, count: Int, deepest: u32, shortest: u32) -> [u64] {
-  require 0 <= count <= @rows * @columns
-  claim result.size == count
-  claim every i in 0..count { result[i] == @block(i + 1, deepest, shortest) }
-
-  @stepped_blocks_by_depth(count, deepest, shortest, unit_step)
-}
-
-pub proof fn list_has_the_blocks_on_the_map(grid: Grid, deepest: u32, shortest: u32, kerf: u32) {
-  spec list = grid.cutting_list(deepest, shortest, kerf)
-  claim if grid.blocks(deepest, shortest) returns map { list.is_for(cells(map), kerf) }
 }
