@@ -12,7 +12,9 @@ import ./definitions {
 import ./primes
 import ./proofs/folding { folding_reorders, is_reordering, places_differ }
 import ./proofs/orbits { powers_are_the_residues }
-import ./shapes { Shape, largest_shape, max_edge, max_exact_edge, max_found_edge, nearest_shape }
+import ./shapes {
+  Shape, largest_shape, max_search_edge, max_grid_edge, proved_edge_bound, nearest_shape,
+}
 import ./soundpanel { Panel, Step, nearest, root_is_not_primitive, scaled, stepped_cut, unit_step }
 import ./trial_division { missed_a_factor }
 
@@ -21,7 +23,7 @@ part proofs/blocks
 
 // A grid has the wells of its row panel. Its numbers of rows and columns share no factor above 1.
 pub type Grid { pub readonly rows: Int, pub readonly columns: Int, pub readonly panel: Panel }
-  where 1 <= rows <= max_found_edge and 1 <= columns <= max_found_edge
+  where 1 <= rows <= proved_edge_bound and 1 <= columns <= proved_edge_bound
   claim is_gcd(1, @rows, @columns) and @panel.prime == @rows * @columns + 1
   claim primes.is_prime(@panel.prime)
   claim if twelve_rounds_suffice() { @panel.is_sound() }
@@ -40,7 +42,7 @@ pub data InvalidShape { rows: Int, columns: Int }
 
 InvalidShape is Shown {
   fn text(self) -> Text {
-    "rows and columns have to be from 1 to {max_edge.with_commas()}, not {@rows} by {@columns}"
+    "rows and columns have to be from 1 to {max_search_edge.with_commas()}, not {@rows} by {@columns}"
   }
 }
 
@@ -66,14 +68,17 @@ pub fn Grid.near(rows: Int, columns: Int) -> Grid fails InvalidShape {
     }
   }
 
-  if not (1 <= rows <= max_exact_edge and 1 <= columns <= max_exact_edge) {
+  if is_within(max_grid_edge, rows, columns) and Shape { rows, columns }.makes_a_grid() {
+    Grid.of_shape(Shape { rows, columns })
+  } else if is_within(max_search_edge, rows, columns) {
+    Grid.of_shape(nearest_shape(Shape { rows, columns }))
+  } else {
     fail InvalidShape { rows, columns }
   }
+}
 
-  wanted = Shape { rows, columns }
-  if wanted.makes_a_grid() { return Grid.of_shape(wanted) }
-  if rows > max_edge or columns > max_edge { fail InvalidShape { rows, columns } }
-  Grid.of_shape(nearest_shape(wanted))
+fn is_within(limit: Int, rows: Int, columns: Int) -> Bool {
+  1 <= rows <= limit and 1 <= columns <= limit
 }
 
 // A grid's own shape gives it again. That no request gives a longer side than this is only tested.
@@ -95,7 +100,7 @@ InvalidSpace is Shown {
     match self {
       :zero_side => "a well's side can't be 0"
       :no_well_fits => "not even one well fits in the space"
-      :too_many_fit => "more than {max_edge.with_commas()} wells would fit along an edge"
+      :too_many_fit => "more than {max_search_edge.with_commas()} wells would fit along an edge"
     }
   }
 }
@@ -132,7 +137,7 @@ pub fn Grid.fit(width: u32, height: u32, side: u32, fin: u32) -> FittedGrid fail
   if side == 0 { fail :zero_side }
   (rows, columns) = (wells_along(height, side, fin), wells_along(width, side, fin))
   if rows == 0 or columns == 0 { fail :no_well_fits }
-  if rows > max_edge or columns > max_edge { fail :too_many_fit }
+  if rows > max_search_edge or columns > max_search_edge { fail :too_many_fit }
 
   grid = Grid.of_shape(largest_shape(Shape { rows, columns }))
   FittedGrid {

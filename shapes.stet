@@ -3,19 +3,19 @@
 import ./definitions { is_as_large, is_as_near_in_shape, is_gcd, is_grid, shape_distance }
 import ./primes
 
-// The most wells along an edge that a search can be asked for.
-internal const max_edge = 10_000
+// The most wells along an edge that a search can be asked for, by a rough shape or by a space.
+internal const max_search_edge = 10_000
 
-// The longest side that any search gives, as the tests show. A shape that's exactly a grid can be
-// asked for up to this.
-internal const max_exact_edge = 10_007
+// The longest side of any grid that a search gives, as the tests show. A shape that's exactly a
+// grid needs no search, and can be asked for up to this.
+internal const max_grid_edge = 10_007
 
-// One well makes a grid, so the nearest is less than 2 * max_edge from any request. In fact it's
-// within 14, but this is enough to show that no length overflows.
-internal const max_found_edge = 3 * max_edge
+// The proofs know only this looser bound, which is enough to show that no length overflows. One
+// well makes a grid, so the nearest is less than 2 * max_search_edge from any request.
+internal const proved_edge_bound = 3 * max_search_edge
 
 internal data Shape { rows: Int, columns: Int }
-  where 1 <= rows <= max_found_edge and 1 <= columns <= max_found_edge
+  where 1 <= rows <= proved_edge_bound and 1 <= columns <= proved_edge_bound
 
 fn Shape.wells(self) -> Int { @rows * @columns }
 
@@ -38,7 +38,7 @@ fn Shape.rank_near(self, wanted: Shape) -> (Int, Int, Int) {
 // Returns the grid's shape that's nearest to this one. A tie goes to fewer wells, and then rows.
 internal fn nearest_shape(wanted: Shape) -> Shape {
   spec target = (wanted.rows, wanted.columns)
-  require wanted.rows <= max_edge, wanted.columns <= max_edge
+  require wanted.rows <= max_search_edge, wanted.columns <= max_search_edge
   claim never panics
   claim terminates
   claim result.makes_a_grid()
@@ -59,7 +59,7 @@ internal fn nearest_shape(wanted: Shape) -> Shape {
       }
     }
 
-    decreases 2 * max_edge - distance
+    decreases 2 * max_search_edge - distance
 
     for rows in max(wanted.rows - distance, 1)..wanted.rows + distance + 1 {
       invariant best.makes_a_grid()
