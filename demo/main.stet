@@ -12,6 +12,20 @@ claim before Panel.near(wells) { wells <= 100_000_000 }
 const max_wells = 100_000_000
 const longest_bar = 40
 
+// Every length in a request is in millimeters.
+data RowRequest { wells: Int, deepest: u32, step: u32 }
+
+data GridRequest {
+  width: u32,
+  height: u32,
+  side: u32,
+  fin: u32,
+  deepest: u32,
+  shortest: u32,
+  kerf: u32,
+  step: u32,
+}
+
 data TooManyWells {}
 
 TooManyWells is Shown {
@@ -20,10 +34,13 @@ TooManyWells is Shown {
   }
 }
 
-fn print_row_cuts(panel: Panel, deepest_mm: u32, step: Step) {
-  cuts = panel.cut_depths(deepest_mm, step)
+fn print_row_cuts(request: RowRequest) {
+  panel = Panel.near(request.wells)
+  step = Step.new(request.step)
+  cuts = panel.cut_depths(request.deepest, step)
   is_flat = cuts.all(cut => cut == cuts[0])
-  print_heading(panel.well_count().with_noun("well", "wells"), panel, is_flat, deepest_mm, step)
+  size = panel.well_count().with_noun("well", "wells")
+  print_heading(size, panel, is_flat, request.deepest, step)
   Console.print("well    mm")
 
   bars = panel.cut_depths(longest_bar)
@@ -34,8 +51,9 @@ fn print_row_cuts(panel: Panel, deepest_mm: u32, step: Step) {
   }
 }
 
-fn print_grid_plans(lengths: [u32; 7], step: Step) {
-  [width, height, side, fin, deepest, shortest, kerf] = lengths
+fn print_grid_plans(request: GridRequest) {
+  GridRequest { width, height, side, fin, deepest, shortest, kerf, .. } = request
+  step = Step.new(request.step)
   fit = Grid.fit(width, height, side, fin)
   grid = fit.grid
   shape = "{grid.rows.with_noun("row", "rows")} by {grid.columns.with_noun("column", "columns")}"
@@ -85,11 +103,50 @@ fn print_cutting_list(list: CuttingList) {
   Console.print("{list.timber} mm of timber in all")
 }
 
-// Whether this is a number above the limit, even one that's too long for an Int.
-fn is_too_many_wells(arg: Str) -> Bool {
-  if arg.to_int() is some(wells) { return wells > max_wells }
-  digits = arg.trim_prefix("+")
-  not digits.is_empty() and digits.bytes.all(byte => byte.is_digit())
+// Each of these readers returns none if its arguments aren't as the usage says.
+fn read_row_request(args: [Setting]) -> RowRequest? {
+  [wells_arg, deepest_arg, ..] = args else return none
+  deepest = try read_length(deepest_arg)
+  step = try read_step(args[2..])
+  if deepest == 0 { return none }
+
+  // The wells are read last, so that only a request that's well formed is refused for too many.
+  RowRequest { wells: try read_wells(wells_arg), deepest, step }
+}
+
+fn read_grid_request(args: [Setting]) -> GridRequest? {
+  [width, height, side, fin, deepest, shortest, kerf, ..] = args else return none
+  GridRequest {
+    width: try read_length(width),
+    height: try read_length(height),
+    side: try read_length(side),
+    fin: try read_length(fin),
+    deepest: try read_length(deepest),
+    shortest: try read_length(shortest),
+    kerf: try read_length(kerf),
+    step: try read_step(args[7..]),
+  }
+}
+
+fn read_step(last_args: [Setting]) -> u32? {
+  match last_args {
+    [] => 1
+    [step] => read_length(step)
+    else => none
+  }
+}
+
+fn read_length(arg: Str) -> u32? { u32.of(try arg.to_int()) }
+
+// Fails for any number above the limit, even one that's too long for an Int.
+fn read_wells(arg: Str) -> Int? {
+  wells = arg.parse_int() catch problem {
+    if problem is :too_large and not arg.starts_with("-") { fail TooManyWells {} }
+    return none
+  }
+
+  if wells > max_wells { fail TooManyWells {} }
+  wells
 }
 
 fn usage() -> u8 {
@@ -99,30 +156,14 @@ fn usage() -> u8 {
 }
 
 fn main() -> u8 {
-  var args = Env.args(), step_mm: u32 = 1
-  if args.size is 3 | 8 and args.pop() is some(step_arg) {
-    step = step_arg.to_int() else return usage()
-    step_mm = u32.of(step) else return usage()
+  args = Env.args()
+  if read_row_request(args) is some(row) {
+    print_row_cuts(row)
+  } else if read_grid_request(args) is some(grid) {
+    print_grid_plans(grid)
+  } else {
+    return usage()
   }
 
-  if args.size == 7 {
-    var lengths = [u32(0); 7]
-    for i, arg in args {
-      number = arg.to_int() else return usage()
-      lengths[i] = u32.of(number) else return usage()
-    }
-
-    print_grid_plans(lengths, Step.new(step_mm))
-    return 0
-  }
-
-  [wells_arg, deepest_arg] = args else return usage()
-  deepest = deepest_arg.to_int() else return usage()
-  deepest_mm = u32.of(deepest) else return usage()
-  if deepest_mm == 0 { return usage() }
-  if is_too_many_wells(wells_arg) { fail TooManyWells {} }
-  wells = wells_arg.to_int() else return usage()
-
-  print_row_cuts(Panel.near(wells), deepest_mm, Step.new(step_mm))
   0
 }

@@ -36,16 +36,16 @@ fn expect_usage(arguments: List<Text>) {
   ]
 }
 
-fn read_length(word: Str) -> Int { word.to_int() else panic("a length is a number") }
+fn printed_length(word: Str) -> Int { word.to_int() else panic("a length is a number") }
 
 fn printed_cuts(row: Str) -> List<Int> {
   table = row.cut_text("well    mm\n").1 else panic("a row has a table")
-  table.lines().map(line => read_length(line.words().list()[1]))
+  table.lines().map(line => printed_length(line.words().list()[1]))
 }
 
 fn printed_blocks(grid: Str) -> List<Int> {
   map = grid.cut_text("block lengths in mm\n").1 else panic("a grid has a map")
-  map.cut_text("\n\n").0.words().map(read_length)
+  map.cut_text("\n\n").0.words().map(printed_length)
 }
 
 // Rows.
@@ -379,7 +379,9 @@ test "the limit is given for a row that's too long for the package, or for an In
 }
 
 test "only a number above the limit is too many wells" {
-  expect not is_too_many_wells(each("1000000", "100000000", "0000000000000000000000007"))
+  expect read_wells("1000000") == 1_000_000 and read_wells("100000000") == 100_000_000
+  expect read_wells("0000000000000000000000007") == 7
+  expect_usage(["99999999999999999999999x", "90"])
   expect_usage([each("", "+", "1e30", "-99999999999999999999999"), "90"])
 }
 
