@@ -116,10 +116,11 @@ fn check_factors() {
 const longest: u32 = 0xffff_ffff
 
 // The multiple that's nearest to the longest length is 2^32, which is too deep.
-const step = 1 << 16
+const coarse_step = 1 << 16
 
-fn cut_in_steps(depth: u64, wells: u64) -> u64 {
-  min((2 * depth * longest + wells * step) / (2 * wells * step) * step, (1 << 32) - step)
+// The cut for a depth, when the deepest cut is as long as it can be.
+fn longest_cut(depth: u64, wells: u64, step: u64) -> u64 {
+  min((2 * depth * longest + wells * step) / (2 * wells * step), longest / step) * step
 }
 
 fn check_panel(wells: Int) {
@@ -140,7 +141,8 @@ fn check_panel(wells: Int) {
     }
   }
 
-  if panel.cut_depths(longest, Step.new(step)) != depths.map(n => u32(cut_in_steps(n, count))) {
+  cuts = panel.cut_depths(longest, Step.new(coarse_step))
+  if cuts != depths.map(n => u32(longest_cut(n, count, coarse_step))) {
     fail WrongAnswer { about: "the cuts in steps near {wells} wells" }
   }
 
@@ -164,18 +166,17 @@ fn check_choosing_grids() {
 }
 
 // The block for a depth, when the deepest cut and the shortest block are as long as they can be.
-fn longest_block(depth: u64, wells: u64) -> u64 {
-  2 * u64(longest) - (2 * depth * longest + wells) / (2 * wells)
+fn longest_block(depth: u64, wells: u64, step: u64) -> u64 {
+  2 * u64(longest) - longest_cut(depth, wells, step)
 }
 
-fn check_blocks(grid: Grid) {
-  blocks = grid.blocks(longest, longest)
+fn check_blocks(grid: Grid, blocks: [List<u64>], step: u64) {
   wells = grid.rows * grid.columns
   var power: u64 = 1
   for k in 0..wells {
     power = power * grid.root() % grid.prime()
-    if blocks[k % grid.rows][k % grid.columns] != longest_block(power, u64(wells)) {
-      fail WrongAnswer { about: "the block for well {k}" }
+    if blocks[k % grid.rows][k % grid.columns] != longest_block(power, u64(wells), step) {
+      fail WrongAnswer { about: "the block for well {k} in steps of {step}" }
     }
   }
 }
@@ -186,7 +187,7 @@ fn check_cutting_list(grid: Grid) {
   wells = grid.rows * grid.columns
   var timber: u64 = 0
   for i, batch in list.batches {
-    if batch.count != 1 or batch.length != longest_block(u64(i) + 1, u64(wells)) {
+    if batch.count != 1 or batch.length != longest_block(u64(i) + 1, u64(wells), step: 1) {
       fail WrongAnswer { about: "line {i} of the cutting list" }
     }
 
@@ -198,24 +199,19 @@ fn check_cutting_list(grid: Grid) {
   }
 }
 
-fn check_plans_in_steps(grid: Grid) {
-  blocks = grid.blocks(longest, longest, Step.new(step))
-  wells = grid.rows * grid.columns
-
-  // There's a batch for each number of steps that a cut can be.
-  var batches = List.filled((1 << 32) / step, Batch { length: 0, count: 0 })
-  var power: u64 = 1, timber: u64 = 0
-  for k in 0..wells {
-    power = power * grid.root() % grid.prime()
-    (block, cut) = (blocks[k % grid.rows][k % grid.columns], cut_in_steps(power, u64(wells)))
-    if block != 2 * u64(longest) - cut { fail WrongAnswer { about: "well {k}'s block in steps" } }
-
-    edit batch = batches[Int(cut / step)]
-    batch = Batch { length: block, count: batch.count + 1 }
-    timber += block + longest
+// Counts the blocks on the map into a batch for each number of steps that a cut can be.
+fn check_list_in_steps(grid: Grid, blocks: [List<u64>]) {
+  var batches = List.filled((1 << 32) / coarse_step, Batch { length: 0, count: 0 })
+  var timber: u64 = 0
+  for row in blocks {
+    for block in row {
+      edit batch = batches[Int((2 * u64(longest) - block) / coarse_step)]
+      batch = Batch { length: block, count: batch.count + 1 }
+      timber += block + longest
+    }
   }
 
-  list = grid.cutting_list(longest, longest, longest, Step.new(step))
+  list = grid.cutting_list(longest, longest, longest, Step.new(coarse_step))
   if list.batches != batches or list.timber != timber {
     fail WrongAnswer { about: "the cutting list in steps" }
   }
@@ -239,7 +235,14 @@ fn main() {
 
   check_time("choosing 72 grids", check_choosing_grids, limit: 1s)
   largest = Grid.near(10_004, 10_007)
-  check_time("the largest grid's blocks", () => check_blocks(largest))
+  check_time("the largest grid's blocks", () => {
+    check_blocks(largest, largest.blocks(longest, longest), step: 1)
+  })
+
   check_time("the largest grid's cutting list", () => check_cutting_list(largest))
-  check_time("the largest grid's plans in steps", () => check_plans_in_steps(largest))
+  check_time("the largest grid's plans in steps", () => {
+    blocks = largest.blocks(longest, longest, Step.new(coarse_step))
+    check_blocks(largest, blocks, coarse_step)
+    check_list_in_steps(largest, blocks)
+  })
 }
