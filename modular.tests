@@ -26,7 +26,6 @@ test "vectors agree with single products on random words" (seed: u64) {
   expect_vectors_agree(n, a, b)
 }
 
-// This gives the tested claims lists that are long enough to have a vector.
 test "a list's squares are right in its vectors and after them" (seed: u64) {
   var rng = random.new(seed)
   modulus = Modulus.new(rng.next() | 3)

@@ -1,5 +1,5 @@
 // Times the package on as much work as SPEC.md speaks of. Each line has a result as well, so that
-// the work can't be optimized away and a script can check it.
+// the work can't be optimized away.
 import ../modular { Modulus }
 import ../primes
 import ../soundpanel { Panel }
