@@ -7,7 +7,7 @@ import ../soundpanel { Panel }
 const top: u64 = 0xffff_ffff_ffff_ffff
 const largest_prime: u64 = top - 58
 
-fn timed<E>(title: Str, work: fn() -> u64 fails E) fails E {
+internal fn timed<E>(title: Str, work: fn() -> u64 fails E) fails E {
   start = Clock.monotonic()
   answer = work()
   Console.print("{title}: {answer} in {(Clock.monotonic() - start).ms()} ms")
