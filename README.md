@@ -1,8 +1,77 @@
 # soundpanel
 
-A wall panel scatters sound if its row of wells has depths that follow the powers of a primitive root modulo a prime. This Stet package designs such panels, and folds them into grids that scatter sound both ways. It also gives you the arithmetic behind them: integers in Montgomery form for any odd 64-bit modulus above 1, and an exact primality test. It uses no ports and no other packages.
+This Stet package designs wooden wall panels that scatter sound. You give it a space on the wall and the sizes of your timber, and it tells you which blocks to saw and where to glue each one.
 
-## Using it
+A panel scatters sound because its depths follow the powers of a primitive root modulo a prime. The package gives you that arithmetic too: integers in Montgomery form for any odd 64-bit modulus above 1, and an exact primality test. It uses no ports and no other packages.
+
+Most of it is proved, including the choice of a panel, its blocks and its cutting list. The frequency, the printing and the speed are only tested. The [last section](#whats-proved-and-what-isnt) has the full account, with the proofs' conditions.
+
+## From a space on the wall to a cutting list
+
+- A **well** is one of the square hollows in a panel's face. A panel is a single **row** of wells, or a **grid** of them, which scatters sound both ways.
+- A well's **cut** is how deep it is. A grid is built from upright **blocks** glued to a board, one for each well, so a deeper well has a shorter block.
+- A **fin** is a thin wall between two wells, or along an outer edge. Give a thickness of 0 if you want none.
+- The **kerf** is the width of wood that the saw turns to dust each time it cuts off a block.
+- A **step** is a length that every cut is a multiple of, so that there are fewer different blocks to saw. You can leave it out.
+
+Say that your space is 1200 mm wide and 600 mm high. Your timber is 45 mm on each side, and your fins are 3 mm thick. You want the deepest cut to be 150 mm and the shortest block 20 mm. Your kerf is 3 mm, and you'll work in steps of 25 mm. From this folder, build the demo and give it those numbers in that order.
+
+```text
+$ stet build demo/main.stet -o tmp/demo
+$ tmp/demo 1200 600 45 3 150 20 3 25
+12 rows by 23 columns (prime 277, root 5), tuned to 1139 Hz
+finished at 1107 mm wide and 579 mm high
+
+block lengths in mm
+170 145  45  70  70 145  20 170  45  45  20 120  95 120  95  45  20  70  20 120  45  95 120
+ 70 145  45  20 145 120 145  45 120 145 145  70 120  95  95  70  45  70 145  70  45 170  70
+ 45  95  95  20  20  95  70 145 170 120 145  45  95  95 145 145  95 145 120  70 145 145 145
+145  95  45 120  45  70  70 170  70 170 120  70 145 120  95  20 145  70  70  45  95  20  95
+ 45  95  70 120 120 120  70 145 145  95 145  70  20 145  70  95  70  95  95 120 120  70  45
+120  95 170 120  45 120 120 145  95  45 145  45  20  45 170 145 120 170  95 145  70  20  20
+ 20  45 145 120 120  45 170  20 145 145 170  70  95  70  95 145 170 120 170  70 145  95  70
+120  45 145 170  45  70  45 145  45  45  45 120  70  95  95 120 145 120  45 120 145  20  95
+145  95  95 170 170  95 120  45  20  70  45 145  95  95  45  45  95  45  70 120  45  45  45
+ 20  95 145  70 145 120 120  20 120  20  70 120  45  70  95 170  45 120 120 145  95 170  95
+145  70 120  70  70  70 120  20  45  95  45 120 170  45 120  95 120  95  95  70  70 120 145
+ 70  95  20  70 120  70  70  45  95 145  45 145 170 145  20  45  70  20  95  45 120 170 170
+
+        mm    blocks
+       170        22
+       145        46
+       120        46
+        95        46
+        70        46
+        45        46
+        20        24
+26898 mm of timber in all
+```
+
+The heading gives the largest grid that fits, and the frequency that it's tuned to, which is about the lowest that it scatters well. The map shows each block in its place. The table at the end is the cutting list, so you'd saw 22 blocks of 170 mm, 46 of 145 mm and so on. With their kerfs they take just under 27 m of timber, which doesn't include the fins or the board.
+
+### More about the demo
+
+For a single row, give it a rough number of wells and the deepest cut in millimeters. It prints each well's cut, with a bar that shows the panel from the side. It refuses a request for more than 100,000,000 wells, and exits with 1.
+
+```text
+$ tmp/demo 7 90
+6 wells (prime 7, root 3), tuned to 1633 Hz
+well    mm
+   1    45  ####################
+   2    30  #############
+   3    90  ########################################
+   4    60  ###########################
+   5    75  #################################
+   6    15  #######
+```
+
+A row can have a step as its last number too, as in `tmp/demo 7 90 10`. The lengths of its bars don't change with it.
+
+A row or a grid whose cuts are all equal scatters nothing, so its heading ends "flat, so not tuned". The rest is still printed, except that a flat row has no bars.
+
+If the deepest cut isn't a multiple of the step, a line straight after the heading says so, as in "the deepest cut is 140 mm, since 150 isn't a multiple of 20". The blocks and the frequency still go by the 150.
+
+## Using it in a program
 
 Add it to your project with `stet add PATH/TO/THIS/FOLDER workshop/soundpanel`. The scope, here `workshop`, is yours to choose.
 
@@ -30,7 +99,7 @@ fn main() {
 
 | Call | What it does |
 |-|-|
-| `Panel.near(wells)` | Finds the panel with the closest number of wells, with its `prime`, `root` and `well_count()`. It fails below 1 well, or if that panel has over 2^48. |
+| `Panel.near(wells)` | Finds the panel with the closest number of wells, with its `prime`, `root` and `well_count()`. A tie goes to fewer wells, and the root is the prime's least. It fails below 1 well, or if that panel has over 2^48. |
 | `panel.depths()` | Lists the depths before scaling. That takes 8 bytes a well, so limit a count that comes from a stranger. |
 | `panel.cut_depths(deepest)` | Scales them so that the deepest well is `deepest`, in any unit, and rounds to whole units. That takes 4 bytes a well. |
 | `panel.design_frequency(deepest_mm)` | Gives the frequency in hertz that a panel that deep is tuned to. The depth has to be above 0. |
@@ -122,49 +191,6 @@ fn main() {
 
 Its first release proves the claims that it relies on, which can take about a minute.
 
-## The demo
-
-It takes a rough number of wells and the deepest cut in millimeters, and prints a cutting list. It refuses a request for more than 100,000,000 wells, and exits with 1.
-
-```text
-$ stet build demo/main.stet -o tmp/demo
-$ tmp/demo 7 90
-6 wells (prime 7, root 3), tuned to 1633 Hz
-well    mm
-   1    45  ####################
-   2    30  #############
-   3    90  ########################################
-   4    60  ###########################
-   5    75  #################################
-   6    15  #######
-```
-
-Given a space's width and height, the side, the fin, the deepest cut, the shortest block and the kerf, all in millimeters, it prints the plans for a grid.
-
-```text
-$ tmp/demo 200 150 45 3 4 0 1
-3 rows by 4 columns (prime 13, root 2), tuned to 39577 Hz
-finished at 195 mm wide and 147 mm high
-
-block lengths in mm
-3 1 0 3
-2 3 2 1
-2 0 1 4
-
-        mm    blocks
-         4         1
-         3         3
-         2         3
-         1         3
-32 mm of timber in all
-```
-
-Either use takes a step as an optional last number, as in `tmp/demo 7 90 10` or `tmp/demo 600 600 45 0 150 20 3 5`. The lengths of a row's bars don't change with it.
-
-A row or a grid whose cuts are all equal scatters nothing, so its heading ends "flat, so not tuned". The rest is still printed, except that a flat row has no bars.
-
-If the deepest cut isn't a multiple of the step, a line straight after the heading says so, as in "the deepest cut is 140 mm, since 150 isn't a multiple of 20". The blocks and the frequency still go by the 150.
-
 ## Speed
 
 These are from one core of a Xeon with AVX-512. To get your own, run `stet build bench/main.stet -o tmp/bench && tmp/bench`.
@@ -178,7 +204,16 @@ These are from one core of a Xeon with AVX-512. To get your own, run `stet build
 | The depths of a panel with 10,000,000 wells | 0.012 s |
 | Factoring a product of two 32-bit primes, which is the slowest case | 0.14 s |
 
-Choosing a grid takes under a millisecond. The largest is 10,004 by 10,007, and its depths, cuts, blocks and cutting list take up to about a second and 1.6 GB each, or up to 2.5 s with a step above 1. The demo takes 30 s to print its plans with the longest lengths, which come to 3 GB.
+Choosing a grid takes under a millisecond. The largest is 10,004 by 10,007, and bench/largest_grid.stet gives these times for it, with the longest lengths. Each call needs up to 1.6 GB.
+
+| The largest grid's | With no step | In steps of 5 |
+|-|-:|-:|
+| Depths | 1.2 s | |
+| Cuts | 0.8 s | 1.9 s |
+| Blocks | 0.9 s | 2.0 s |
+| Cutting list | 0.6 s | 0.9 s |
+
+The largest grid that the demo gives is 9,999 by 10,000. With the longest lengths its plans come to 3.2 GB, and take about 15 s to print to a pipe.
 
 bench/load.stet is a longer run that mixes all of those with lists, over 1,000 moduli. It takes 1.9 s, or 2.7 s with only AVX2. It needs 120 MB, nearly all of it for the depths and cuts of its largest panel.
 
@@ -226,6 +261,6 @@ The claims are at the top of each function, and the mathematics that they name i
 - That a grid has the same root and frequency as the row panel for its prime, and what the demo prints.
 - That no request gives a side above 10,007. The tests ask again for the grid of every request with a side of 10,000, which reach as far as any do.
 - That a careful program is released. test/careful_caller.sh adds the package to one that reads a row and a grid. slow/careful_caller.sh, which is run by hand, does so for any row or grid, and for primes and residues.
-- The speed. test/full_size.sh fails if 44 million products, 100,000 large primes, or the largest grid's blocks or cutting list, with or without a step, take over 20 seconds, or if choosing 72 grids takes over one. The times above are only measured, by the programs in bench/, or for grids by hand.
+- The speed. test/full_size.sh fails if 44 million products, 100,000 large primes, or the largest grid's blocks or cutting list, with or without a step, take over 20 seconds, or if choosing 72 grids takes over one. The times above are only measured, by the programs in bench/, or by hand.
 
 The tests also cover what's proved, in case a claim says the wrong thing. They compare the package with plain versions at the edges of the range and on random words. test/full_size.sh and test/full_size_avx2.sh do that in optimized builds, with and without AVX-512: 44 million products, a sieve up to 10 million, GNU factor's count of the primes among the top 4.5 million u64s, composites that fool fewer bases, panels of up to 10 million wells, and the largest grid.
