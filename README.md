@@ -221,46 +221,64 @@ Lists, primality tests, factors and panels use vector instructions, and factors 
 
 ## What's proved, and what isn't
 
-The claims are at the top of each function, and the mathematics that they name is in definitions.stet. The lemmas are in proofs/. All of this is about the tuned code that you run.
+A proof covers every input, and is about the tuned code that you run. Running out of memory is outside all of the proofs. Some have one of two further conditions, which is named wherever it applies.
 
-**Proved,** for every input. `primitive_root`, `Panel.near`, `Grid.near` and `Grid.fit` aren't proved to be free of panics, as "Where a call could panic" explains.
+- **If twelve bases are enough.** The primality test is Miller-Rabin with twelve bases. That no composite below 2^64 passes them all is a published result (Sorenson and Webster, 2017), which isn't proved here. The claims that need it say `if twelve_rounds_suffice()`.
+- **If the call returns.** A few calls aren't proved to be free of panics, as "Where a call could panic" explains. Their proofs cover each answer or refusal that they do give.
+
+### Proved about arithmetic
 - A modulus is accepted exactly when it's odd and above 1.
-- Conversions, sums, differences, products and powers give what exact arithmetic and a remainder give, and so do the conversions and products of `Residues`. Two residues are equal exactly when their moduli and values are.
+- Conversions, sums, differences, products and powers give what exact arithmetic and a remainder give. So do the conversions and products of `Residues`.
+- Two residues are equal exactly when their moduli and values are.
 - An inverse's product with the number is 1. A number is refused only if it has no inverse, and the refusal names its greatest common divisor with the modulus.
-- `is_prime` calls every prime prime. Anything else that it calls prime passes the plain Miller-Rabin test for all twelve bases.
-- `nearest_prime` and `Panel.near` choose the closest number that `is_prime` accepts, and the smaller one in a tie. `primitive_root` refuses exactly the numbers that `is_prime` does, and no number below its answer is a primitive root.
-- A grid's rows and columns share no factor, and their product plus one is its panel's prime, which `is_prime` accepts.
-- `Grid.near` and `Grid.fit` refuse just what the table says, and `Grid.fit` gives the right reason. No grid is nearer to your shape, or wins a tie. A grid for your space fits it at exactly its finished size, and none that fits has more wells, or wins a tie.
+
+### Proved about primes
+- `is_prime` calls every prime prime. Anything else that it calls prime passes the plain Miller-Rabin test for all twelve bases. So **if twelve bases are enough,** no composite is called prime.
+- `nearest_prime` chooses the closest number that `is_prime` accepts, and the smaller one in a tie.
+- **If the call returns,** the product of `prime_factors(n)` is n.
+- **If the call returns,** `primitive_root` refuses exactly the numbers that `is_prime` does, and no number below its answer is a primitive root.
+- **If twelve bases are enough,** `primitive_root(p)` always finds a root once it has factored p - 1, and that root is primitive.
+
+### Proved about choosing a panel
+Each of these holds **if the call returns.**
+- `Panel.near` chooses the closest panel whose prime `is_prime` accepts, and the smaller one in a tie.
+- A grid's rows and columns share no factor. Their product plus one is its panel's prime, which `is_prime` accepts.
+- **If twelve bases are enough,** a panel's or a grid's prime is prime, and its root is primitive.
+- `Grid.near` and `Grid.fit` refuse just what the table under "Grids" says, and `Grid.fit` gives the right reason.
+- No grid is nearer to your shape than the one that you get, or wins a tie with it.
+- A grid for your space fits it at exactly its finished size. None that fits has more wells, or wins a tie.
 - Given the rows and columns of any grid with no side above 10,007, `Grid.near` returns a grid of that same shape.
-- A step is refused exactly when it's 0.
-- The demo never asks the package for more than 100,000,000 wells.
-- `Modulus.new`, `Step.new`, the conversions, the arithmetic, `is_prime`, `nearest_prime` and `cutting_list` never panic, unless you mix moduli or sizes, or index past the end.
 
-**Proved, if twelve bases are enough.** That no composite below 2^64 passes them all is a published result (Sorenson and Webster, 2017), which isn't proved here. The claims that need it say `if twelve_rounds_suffice()`.
-- No composite is called prime.
-- Once it has factored p - 1, `primitive_root(p)` always finds a root, and that root is primitive.
-- A panel's or a grid's prime is prime, and its root is primitive.
+It's also proved, with no condition, that the demo never asks the package for more than 100,000,000 wells.
 
-**Proved for every call that returns.**
+### Proved about cuts and blocks
+A step is refused exactly when it's 0. Each of the rest holds **if the call returns.**
 - Before scaling, a panel's depths are its root's powers in order, and have each nonzero residue exactly once. Rounded cuts can repeat.
-- No cut is deeper than you allowed. With no step, or a step of 1, each is its exact depth to the nearest unit, with halves going up.
-- With a step, each cut is the multiple that's nearest to its exact depth, of those no deeper than you allowed. A tie goes to the deeper. That's within half a step if the deepest cut is a multiple of the step, and otherwise less than a whole step away.
-- A grid has each of its panel's depths and cuts in the right place, so before scaling it too has each nonzero residue exactly once. Each block's length is exact, with or without a step.
-- The cutting list has exactly the blocks on the map for the same step, apart from those of length 0, with each length once and the longest first. Its timber is exact.
-- The product of `prime_factors(n)` is n.
+- No cut is deeper than you allowed. Within that limit, each is the multiple of the step that's nearest to its exact depth, and a tie goes to the deeper.
+- It follows that a cut is within half a step of its exact depth if the deepest cut is a multiple of the step, and otherwise less than a whole step away. With no step, or a step of 1, it's the exact depth to the nearest unit, with halves going up.
+- A grid has each of its panel's depths and cuts in the right place, so before scaling it too has each nonzero residue exactly once.
+- Each block's length is exact, with or without a step.
+- The cutting list has exactly the blocks on the map for the same step, apart from those of length 0. It has each length once, with the longest first, and its timber is exact.
 
-**Where a call could panic.** Mixing moduli or sizes, indexing past the end, or giving `design_frequency` a depth that isn't above 0 panics. Running out of memory is outside all of the proofs. The calls below are proved to end, and to panic only as is said here.
-- That the factors are in order and pass `is_prime` is **checked on every call** of `prime_factors`. It panics if its search has missed one, and then so do `primitive_root`, `Panel.near`, `Grid.near` and `Grid.fit`, which call it. It also panics for 0.
+### Where a call could panic
+Your program panics if it mixes moduli or sizes, indexes past the end, factors 0, or gives `design_frequency` a depth that isn't above 0. Apart from those mistakes, `Modulus.new`, `Step.new`, the conversions, the arithmetic, `is_prime`, `nearest_prime` and `cutting_list` are proved never to panic.
+
+The calls below are proved to end, and to panic only as is said here.
+- That the factors are in order and pass `is_prime` is **checked on every call** of `prime_factors`. It panics if its search has missed one, and then so do `primitive_root`, `Panel.near`, `Grid.near` and `Grid.fit`, which call it.
 - Those four would also panic if they found no root. That can't happen if twelve bases are enough.
-- `depths`, `cut_depths` and `blocks` check the root on every call, and panic if it isn't primitive. That can't happen either if twelve bases are enough.
+- `depths`, `cut_depths` and `blocks` **check the root on every call,** and panic if it isn't primitive. That can't happen either if twelve bases are enough.
 
-**Only tested.**
-- That the search for factors never misses one, and so never panics. It tries large divisors 480 at a time in floating point, whose roundings the prover can't follow. The rest of the search is proved, given that this part is right, which the claims call `turns_are_exact()`. Tests compare that part with integer division, and factors with brute force and with products of known primes of every width.
-- That a panel uses its prime's least root, by worked examples. The proof that a root is the least covers only `primitive_root`, which `Panel.near` calls.
-- The design frequency, by a worked example, and by the deepest echo's delay in panels of every size. It goes by the depth that you give it, even if a step leaves the panel shallower, or flat.
-- That a grid has the same root and frequency as the row panel for its prime, and what the demo prints.
-- That no request gives a side above 10,007. The tests ask again for the grid of every request with a side of 10,000, which reach as far as any do.
-- That a careful program is released. test/careful_caller.sh adds the package to one that reads a row and a grid. slow/careful_caller.sh, which is run by hand, does so for any row or grid, and for primes and residues.
-- The speed. test/full_size.sh fails if 44 million products, 100,000 large primes, or the largest grid's blocks or cutting list, with or without a step, take over 20 seconds, or if choosing 72 grids takes over one. The times above are only measured, by the programs in bench/, or by hand.
+### Only tested
+- **The search for factors** isn't proved never to miss one, and so never to panic. It tries large divisors 480 at a time in floating point, whose roundings the prover can't follow. The rest of the search is proved, given that this part is right, which the claims call `turns_are_exact()`. Tests compare that part with integer division, and factors with brute force and with products of known primes of every width.
+- **A panel's root** is shown to be its prime's least by worked examples. The proof that a root is the least covers only `primitive_root`, which `Panel.near` calls.
+- **The design frequency** is tested by a worked example, and by the deepest echo's delay in panels of every size. It goes by the depth that you give it, even if a step leaves the panel shallower, or flat.
+- **A grid's root and frequency** are compared with those of the row panel for its prime.
+- **The longest side that a request can give** is shown to be 10,007 by tests. They ask again for the grid of every request with a side of 10,000, since those reach as far as any do.
+- **What the demo prints,** and what the refusals say, are tested.
+- **Other programs' releases** are tested by scripts. test/careful_caller.sh releases a careful program that reads a row and a grid. slow/careful_caller.sh, which is run by hand, does so for any row or grid, and for primes and residues. test/proving_caller.sh releases a program with claims of its own about cuts, blocks and lists.
+- **The speed** is tested by test/full_size.sh. It fails if 44 million products, 100,000 large primes, or the largest grid's blocks or cutting list, with or without a step, take over 20 seconds. It also fails if choosing 72 grids takes over a second. The times above are only measured, by the programs in bench/ or by hand.
 
 The tests also cover what's proved, in case a claim says the wrong thing. They compare the package with plain versions at the edges of the range and on random words. test/full_size.sh and test/full_size_avx2.sh do that in optimized builds, with and without AVX-512: 44 million products, a sieve up to 10 million, GNU factor's count of the primes among the top 4.5 million u64s, composites that fool fewer bases, panels of up to 10 million wells, and the largest grid.
+
+### Where to find the proofs
+The claims are at the top of each function, and most of the lemmas are in proofs/. The mathematics of primes, roots and shapes is in definitions.stet, that of cuts is in rounding.stet, and that of blocks and cutting lists is in block_specs.stet. A few other terms, such as `Panel.depth`, are defined beside the code that they describe. To check it all, run `stet prove` and then `stet test --scripts`.
