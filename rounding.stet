@@ -44,12 +44,12 @@ pub proof fn stepped_cut_is_the_best_allowed(
 // The whole number that's nearest to numerator / denominator, with halves going up.
 pub spec fn nearest(numerator: Int, denominator: Int) -> Int {
   require denominator > 0
-  claim if numerator >= 0 { is_within_half(result, numerator, denominator) }
 
   (2 * numerator + denominator) / (2 * denominator)
 }
 
-// Whether n is no more than a half away from numerator / denominator.
+// Whether n is no more than a half away from numerator / denominator. For a cut with no step, this
+// follows from the rule, as `nearest_is_within_half` shows.
 pub spec fn is_within_half(n: Int, numerator: Int, denominator: Int) -> Bool {
   -denominator <= 2 * (n * denominator - numerator) <= denominator
 }
