@@ -42,7 +42,8 @@ pub data InvalidShape { rows: Int, columns: Int }
 
 InvalidShape is Shown {
   fn text(self) -> Text {
-    "rows and columns have to be from 1 to {max_search_edge.with_commas()}, not {@rows} by {@columns}"
+    limit = max_search_edge.with_commas()
+    "rows and columns have to be from 1 to {limit}, not {@rows} by {@columns}"
   }
 }
 
