@@ -275,7 +275,7 @@ The calls below are proved to end, and to panic only as is said here.
 - **A grid's root and frequency** are compared with those of the row panel for its prime.
 - **The longest side that a request can give** is shown to be 10,007 by tests. They ask again for the grid of every request with a side of 10,000, since those reach as far as any do.
 - **What the demo prints,** and what the refusals say, are tested.
-- **Other programs' releases** are tested by scripts. test/careful_caller.sh releases a careful program that reads a row and a grid. slow/careful_caller.sh, which is run by hand, does so for any row or grid, and for primes and residues. test/proving_caller.sh releases a program with claims of its own about cuts, blocks and lists.
+- **Other programs' releases** are tested by scripts. test/careful_caller.sh releases a careful program that reads a row and a grid. slow/careful_caller.sh, which is run by hand, does so for any row or grid, and for primes and residues. slow/proving_caller.sh, also run by hand, releases a program with claims of its own about cuts, blocks and lists.
 - **The speed** is tested by test/full_size.sh. It fails if 44 million products, 100,000 large primes, or the largest grid's blocks or cutting list, with or without a step, take over 20 seconds. It also fails if choosing 72 grids takes over a second. The times above are only measured, by the programs in bench/ or by hand.
 
 The tests also cover what's proved, in case a claim says the wrong thing. They compare the package with plain versions at the edges of the range and on random words. test/full_size.sh and test/full_size_avx2.sh do that in optimized builds, with and without AVX-512: 44 million products, a sieve up to 10 million, GNU factor's count of the primes among the top 4.5 million u64s, composites that fool fewer bases, panels of up to 10 million wells, and the largest grid.

@@ -1,6 +1,6 @@
 // The terms that claims about a grid's blocks and cutting list are stated in. None of it is
 // compiled. A spec can't have a default, so each that takes a step also has a version without one.
-// Those are for callers' proofs, such as the ones in test/proving_caller.sh.
+// Those are for callers' proofs, such as the ones in slow/proving_caller.sh.
 
 part of grids
 

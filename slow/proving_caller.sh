@@ -1,5 +1,6 @@
 #!/bin/sh
-# Releases a separate program that proves claims of its own about calls with no step.
+# Releases a separate program that proves claims of its own about calls with no step. Run it from
+# the project's top after you change a claim. It can take over a minute.
 set -e
 . test/support/caller.sh
 
